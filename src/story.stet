@@ -1,0 +1,111 @@
+// A story as its writer gave it, and its statements broken down into links between edges.
+import ./relations { Comparison, Relation, Side, Span }
+
+// An index into a story's names.
+pub type Episode = Size
+
+// One place on the page where the reader meets an episode.
+pub data Stop { episode: Episode, note: Text = "" }
+
+pub data Statement {
+  subject: Episode,
+  relation: Relation,
+  object: Episode,
+  line_number: Int,
+  text: Text,
+}
+
+pub data Story { title: Text?, names: List<Text>, telling: List<Stop>, statements: List<Statement> }
+
+// The beginning or the ending of an episode.
+pub data Edge { episode: Episode, side: Side }
+
+// Says that `from` is before `to`, or if it isn't strict, that it's no later.
+pub data Link { from: Edge, to: Edge, is_strict: Bool }
+
+pub fn start_of(episode: Episode) -> Edge { Edge { episode, side: :start } }
+pub fn end_of(episode: Episode) -> Edge { Edge { episode, side: :end } }
+
+pub fn Statement.holds(self, spans: [Span]) -> Bool {
+  @subject < spans.size
+    and @object < spans.size
+    and @relation.holds(spans[@subject], spans[@object])
+}
+
+// Whether these spans, one for each episode, are a way that the story could have happened.
+pub fn Story.allows(self, spans: [Span]) -> Bool {
+  spans.size == @names.size
+    and spans.all(span => span.start < span.end)
+    and @statements.all(statement => statement.holds(spans))
+}
+
+pub spec fn time_of(edge: Edge, spans: [Span]) -> Int {
+  if edge.episode < spans.size { spans[edge.episode].at(edge.side) } else { 0 }
+}
+
+pub spec fn keeps(spans: [Span], link: Link) -> Bool {
+  if link.is_strict {
+    time_of(link.from, spans) < time_of(link.to, spans)
+  } else {
+    time_of(link.from, spans) <= time_of(link.to, spans)
+  }
+}
+
+fn earlier(from: Edge, to: Edge) -> Link { Link { from, to, is_strict: true } }
+fn no_later(from: Edge, to: Edge) -> Link { Link { from, to, is_strict: false } }
+
+// Every episode starts before it ends, without anyone saying so.
+pub fn duration_link(episode: Episode) -> Link { earlier(start_of(episode), end_of(episode)) }
+
+fn compare(a: Edge, comparison: Comparison, b: Edge) -> List<Link> {
+  match comparison {
+    :earlier => [earlier(a, b)]
+    :no_later => [no_later(a, b)]
+    :same => [no_later(a, b), no_later(b, a)]
+    :no_earlier => [no_later(b, a)]
+    :later => [earlier(b, a)]
+  }
+}
+
+pub fn Statement.links(self) -> List<Link> {
+  // The links say all that the statement does, and nothing more.
+  claim every spans: List<Span> {
+    if @subject < spans.size and @object < spans.size {
+      @holds(spans) == every link in result { keeps(spans, link) }
+    }
+  }
+
+  (a_start, a_end) = (start_of(@subject), end_of(@subject))
+  (b_start, b_end) = (start_of(@object), end_of(@object))
+  match @relation {
+    :before => [earlier(a_end, b_start)]
+    :after => [earlier(b_end, a_start)]
+    :meets => compare(a_end, :same, b_start)
+    :during => [earlier(b_start, a_start), earlier(a_end, b_end)]
+    :contains => [earlier(a_start, b_start), earlier(b_end, a_end)]
+    :within => [no_later(b_start, a_start), no_later(a_end, b_end)]
+    :overlaps => [earlier(a_start, b_end), earlier(b_start, a_end)]
+    :coincides => compare(a_start, :same, b_start) + compare(a_end, :same, b_end)
+    :edge_during(side) => {
+      edge = Edge { episode: @subject, side }
+      [earlier(b_start, edge), earlier(edge, b_end)]
+    }
+    :edges(left, comparison, right) => compare(
+      Edge { episode: @subject, side: left },
+      comparison,
+      Edge { episode: @object, side: right },
+    )
+  }
+}
+
+pub fn Story.links(self) -> List<Link> {
+  claim every spans: List<Span> {
+    if @allows(spans) {
+      every link in result { keeps(spans, link) }
+    }
+  }
+
+  var links = List.filled_by(@names.size, episode => duration_link(episode))
+  for statement in @statements { links.append(statement.links()) }
+  links
+}
