@@ -1,0 +1,154 @@
+// Reads a story from its text. README.md describes the format.
+import unicode
+import ./phrases
+import ./relations { Relation }
+import ./story { Episode, Statement, Stop, Story }
+
+pub type Problem =
+  | second_title
+  | unnamed_episode
+  | reserved_name(Text)
+  | no_phrase
+  | unknown_episode(Text)
+  | missing_edge
+  | ambiguous
+
+pub fn Problem.message(self) -> Text {
+  match self {
+    :second_title => "the story already has a title"
+    :unnamed_episode => "this episode has no name"
+    :reserved_name(name) => "a name can't begin with # or -, as \"{name}\" does"
+    :no_phrase =>
+      "expected an episode, as in \"- storm\", or a statement, as in \"storm before wreck\""
+    :unknown_episode(name) => "no episode is named \"{name}\""
+    :missing_edge => "end this statement with \"starts\" or \"ends\", to say which you mean"
+    :ambiguous => "this can be read in more than one way, so rename one of its episodes"
+  }
+}
+
+pub data Mistake { line_number: Int, problem: Problem }
+pub type Unreadable = mistakes(List<Mistake>) | no_episodes
+
+type Draft {
+  story: Story,
+  episodes_by_key: Map<List<Text>, Episode> = Map(),
+  mistakes: List<Mistake> = [],
+}
+
+// Fails with every mistake in the text, in order of their lines.
+pub fn parse(text: Str) -> Story {
+  var draft = Draft { story: Story { title: none, names: [], telling: [], statements: [] } }
+
+  // Statements are read last, since one may name an episode that's listed below it.
+  var statement_lines = List<(Int, Text)>()
+  for index, raw_line in text.trim_prefix("\u{feff}").lines() {
+    (line_number, line) = (index + 1, unicode.words(raw_line).join(" "))
+    if line.is_empty() or line.starts_with("#") { continue }
+
+    (heading, rest) = cut_at_colon(line)
+    if line.strip_prefix("-") is some(entry) {
+      draft.add_stop(entry) catch problem { draft.mistakes.push(Mistake { line_number, problem }) }
+    } else if heading.equals_no_case_ascii("title") and rest is some(title) {
+      draft.set_title(title) catch problem { draft.mistakes.push(Mistake { line_number, problem }) }
+    } else {
+      statement_lines.push((line_number, line))
+    }
+  }
+
+  for (line_number, line) in statement_lines {
+    draft.add_statement(line_number, line) catch problem {
+      draft.mistakes.push(Mistake { line_number, problem })
+    }
+  }
+
+  if not draft.mistakes.is_empty() {
+    fail Unreadable.mistakes(draft.mistakes.sorted_by(mistake => mistake.line_number))
+  }
+
+  if draft.story.names.is_empty() { fail Unreadable.no_episodes }
+  draft.story
+}
+
+// Only a colon that ends a word counts, so that "the 10:30 train" can be a name.
+fn cut_at_colon(text: Str) -> (Str, Str?) {
+  if text.cut_text(": ") is (head, some(rest)) { return (head.trim(), rest) }
+  if text.strip_suffix(":") is some(head) { return (head.trim(), "") }
+  (text.trim(), none)
+}
+
+// Words match whatever their case, and with or without a full stop.
+fn keys_of(text: Str) -> List<Text> {
+  text.words().map(word => unicode.name_key(word.trim_suffix(".")))
+}
+
+fn Draft.set_title(edit self, title: Str) {
+  if @story.title is not none { fail Problem.second_title }
+  if not title.is_empty() { @story.title = title }
+}
+
+fn Draft.add_stop(edit self, entry: Str) {
+  (name, note) = cut_at_colon(entry)
+  if name.is_empty() { fail Problem.unnamed_episode }
+
+  // A statement that began with such a name would be taken for a comment or an episode.
+  if name.starts_with("#") or name.starts_with("-") { fail Problem.reserved_name(name) }
+
+  episode = @episodes_by_key.get_or_insert(keys_of(name), @story.names.size)
+  if episode == @story.names.size { @story.names.push(name) }
+  @story.telling.push(Stop { episode, note: note else "" })
+}
+
+// One way to split a statement's words around a phrase. The subject begins at the first word.
+type Split { subject_end: Int, relation: Relation, object_start: Int, object_end: Int }
+
+fn splits_of(keys: [Text]) -> List<Split> {
+  var splits = List<Split>()
+  for phrase in phrases.all {
+    object_end = keys.size - phrase.tail.size
+    if keys.last_items(phrase.tail.size) != phrase.tail { continue }
+
+    for subject_end in 1..object_end - phrase.middle.size {
+      object_start = subject_end + phrase.middle.size
+      if keys[subject_end..object_start] == phrase.middle {
+        splits.push(Split { subject_end, relation: phrase.relation, object_start, object_end })
+      }
+    }
+  }
+
+  splits
+}
+
+// Every way to read the words as a phrase between two of the story's names. A name may have a
+// phrase's words in it, as "the night before" does.
+fn Draft.readings(self, keys: [Text]) -> List<(Episode, Relation, Episode)> {
+  splits_of(keys).filter_map(split => {
+    subject = try @episodes_by_key.get(keys[..split.subject_end])
+    object = try @episodes_by_key.get(keys[split.object_start..split.object_end])
+    (subject, split.relation, object)
+  })
+}
+
+fn Draft.add_statement(edit self, line_number: Int, text: Str) {
+  match @readings(keys_of(text)) {
+    [] => fail @why_unreadable(text)
+    [(subject, relation, object)] =>
+      @story.statements.push(Statement { subject, relation, object, line_number, text })
+    else => fail Problem.ambiguous
+  }
+}
+
+// Blames the split that leaves the fewest words unexplained.
+fn Draft.why_unreadable(self, text: Str) -> Problem {
+  if not @readings(keys_of("{text} starts")).is_empty() { return :missing_edge }
+
+  keys = keys_of(text)
+  unknown_names = splits_of(keys).map(split => {
+    names: List<(Int, Int)> = [(0, split.subject_end), (split.object_start, split.object_end)]
+    names.filter(((from, to)) => not @episodes_by_key.has(keys[from..to]))
+  })
+
+  closest =
+    unknown_names.min_by(names => names.sum(((from, to)) => to - from)) else return :no_phrase
+  (from, to) = closest[0]
+  :unknown_episode(text.words().list()[from..to].join(" ").trim_suffix("."))
+}
