@@ -26,6 +26,17 @@ pub data Link { from: Edge, to: Edge, is_strict: Bool }
 pub fn start_of(episode: Episode) -> Edge { Edge { episode, side: :start } }
 pub fn end_of(episode: Episode) -> Edge { Edge { episode, side: :end } }
 
+// A story's edges are numbered from 0, for use in lists, sets and graphs.
+pub fn Edge.index(self) -> Size {
+  2 * @episode + if @side is :start { 0 } else { 1 }
+}
+
+pub fn Edge.at_index(index: Size) -> Edge {
+  if index % 2 == 0 { start_of(index / 2) } else { end_of(index / 2) }
+}
+
+pub fn Story.edge_count(self) -> Size { 2 * @names.size }
+
 pub fn Statement.holds(self, spans: [Span]) -> Bool {
   @subject < spans.size
     and @object < spans.size

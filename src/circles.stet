@@ -1,0 +1,125 @@
+// Finds the circles of statements that make a story impossible.
+import graph
+import ./relations { Span }
+import ./story { Link, Story, duration_link, keeps, time_of }
+
+// A link, and the index of the statement that it's from. An episode's own duration has none.
+pub data Step { link: Link, statement: Size? }
+
+// Each step leads to the next and the last to the first, so some edge would be before itself.
+pub data Circle { steps: List<Step> }
+
+// The indexes of the circle's statements, in the order that they were written.
+pub fn Circle.statements(self) -> List<Size> {
+  Set.of(@steps.filter_map(step => step.statement)).keys().sorted()
+}
+
+// Returns circles that share no statement, and without which the rest of the story is possible.
+pub fn find(story: Story) -> List<Circle> {
+  // However the episodes are timed, each circle names a statement that's false.
+  claim every circle in result { is_impossible(story, circle.steps) }
+
+  var circles = List<Circle>()
+  var remaining: List<Size> = List.filled_by(story.statements.size, index => index)
+  while find_among(story, remaining) is some(found) {
+    invariant every circle in circles { is_impossible(story, circle.steps) }
+
+    circle = without_bystanders(story, found)
+    if not is_circle(story, circle.steps) { panic("the search only returns circles") }
+    blamed = Set.of(circle.statements())
+    remaining.retain(index => not blamed.has(index))
+    circles.push(circle)
+  }
+
+  circles
+}
+
+// Looks for a circle that uses only these statements.
+fn find_among(story: Story, statements: [Size]) -> Circle? {
+  var steps = statements.flat_map(index => {
+    story.statements[index].links().map(link => Step { link, statement: index })
+  })
+
+  for episode in 0..story.names.size {
+    steps.push(Step { link: duration_link(episode), statement: none })
+  }
+
+  arrows: List<(Int, Int)> = steps.map(step => (step.link.from.index(), step.link.to.index()))
+  network = graph.Network.from_edges(story.edge_count(), arrows)
+    else panic("statements only name the story's episodes")
+  component = network.graph.strongly_connected_components().labels
+  first = try steps.first_where(step => {
+    step.link.is_strict and component[step.link.from.index()] == component[step.link.to.index()]
+  })
+
+  costs = List.filled(steps.size, u32(1))
+  way_back = network.shortest_path(first.link.to.index(), first.link.from.index(), costs)
+    else panic("a component is connected")
+  Circle { steps: [first] + way_back.edges.map(index => steps[index]) }
+}
+
+// Shrinks a circle until it needs every one of its statements. The first one found may not, since a
+// statement's other link can cut across it.
+fn without_bystanders(story: Story, take circle: Circle) -> Circle {
+  var blamed = circle.statements()
+  for suspect in copy blamed {
+    if blamed.has(suspect)
+        and find_among(story, blamed.filter(index => index != suspect)) is some(smaller) {
+      circle = smaller
+      blamed = circle.statements()
+    }
+  }
+
+  circle
+}
+
+fn Step.is_from(self, story: Story) -> Bool {
+  if @statement is some(index) {
+    index < story.statements.size and story.statements[index].links().has(@link)
+  } else {
+    @link.from.episode < story.names.size and @link == duration_link(@link.from.episode)
+  }
+}
+
+spec fn is_true_in(spans: [Span], story: Story, step: Step) -> Bool {
+  index = step.statement else return true
+  index < story.statements.size and story.statements[index].holds(spans)
+}
+
+spec fn is_impossible(story: Story, steps: [Step]) -> Bool {
+  every spans: List<Span> {
+    if spans.size == story.names.size and every span in spans { span.start < span.end } {
+      any step in steps { not is_true_in(spans, story, step) }
+    }
+  }
+}
+
+fn is_circle(story: Story, steps: [Step]) -> Bool {
+  claim if result { is_impossible(story, steps) }
+
+  if not steps.any(step => step.link.is_strict) { return false }
+  if not steps.all(step => step.is_from(story)) { return false }
+  if steps[steps.size - 1].link.to != steps[0].link.from { return false }
+  if not every i in 1..steps.size { steps[i - 1].link.to == steps[i].link.from } { return false }
+
+  prove every spans: List<Span> {
+    any step in steps { not keeps(spans, step.link) }
+  } by {
+    time_moves_forward(spans, steps, steps.size - 1)
+  }
+
+  true
+}
+
+proof fn time_moves_forward(spans: [Span], steps: [Step], last: Int) {
+  require 0 <= last < steps.size
+  require every i in 1..steps.size { steps[i - 1].link.to == steps[i].link.from }
+  claim if every step in steps { keeps(spans, step.link) } {
+    time_of(steps[0].link.from, spans) <= time_of(steps[last].link.to, spans)
+      and if any i in 0..=last { steps[i].link.is_strict } {
+        time_of(steps[0].link.from, spans) < time_of(steps[last].link.to, spans)
+      }
+  }
+
+  if last > 0 { time_moves_forward(spans, steps, last - 1) }
+}
