@@ -1,6 +1,6 @@
 // Small generated stories, and a slow way to answer questions about them: try every timing.
 import ./relations { Relation, Span }
-import ./story { Statement, Stop, Story }
+import ./story { Edge, Statement, Stop, Story }
 
 const episode_count = 4
 
@@ -74,4 +74,13 @@ pub fn possible_story(seed: u16, sayings: [Saying]) -> Story {
 
     none
   }))
+}
+
+// Whether `a` is ever before `b`, at the same time, and after it, in these timings.
+pub fn orders_seen(allowed: [List<Span>], a: Edge, b: Edge) -> (Bool, Bool, Bool) {
+  (
+    allowed.any(spans => spans[a.episode].at(a.side) < spans[b.episode].at(b.side)),
+    allowed.any(spans => spans[a.episode].at(a.side) == spans[b.episode].at(b.side)),
+    allowed.any(spans => spans[a.episode].at(a.side) > spans[b.episode].at(b.side)),
+  )
 }

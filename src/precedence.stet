@@ -1,0 +1,109 @@
+// What a story's statements settle about the order of each two edges, and what they leave open.
+import bitset { BitSet }
+import ./relations { Span }
+import ./story { Edge, Link, Story, keeps, time_of }
+
+// The last three each leave more than one order open.
+pub table Order | is_settled: Bool {
+  earlier       | true
+  same          | true
+  later         | true
+  no_later      | false
+  no_earlier    | false
+  unknown       | false
+}
+
+pub spec fn is_true_of(order: Order, a: Int, b: Int) -> Bool {
+  match order {
+    :earlier => a < b
+    :same => a == b
+    :later => a > b
+    :no_later => a <= b
+    :no_earlier => a >= b
+    :unknown => true
+  }
+}
+
+// The indexes of the edges that can't be before some edge, and of those that must be after it.
+type Followers { no_earlier: BitSet, later: BitSet }
+
+pub type Precedence { pub readonly story: Story, followers: List<Followers> }
+  claim every index, followers in @followers { follow(@story, Edge.at_index(index), followers) }
+
+pub fn Precedence.of(take story: Story) -> Precedence {
+  claim result.story == old story
+
+  links = story.links()
+  var outgoing = List.filled(story.edge_count(), List<Link>())
+  for link in links { outgoing[link.from.index()].push(link) }
+
+  var followers = List<Followers>()
+  for index in 0..story.edge_count() {
+    followers.push(followers_of(story, outgoing, Edge.at_index(index)))
+  }
+
+  Precedence { story, followers }
+}
+
+pub fn Precedence.order(self, a: Edge, b: Edge) -> Order {
+  // The answer is true of every way that the story could have happened.
+  claim every spans: List<Span> {
+    if @story.allows(spans) { is_true_of(result, time_of(a, spans), time_of(b, spans)) }
+  }
+
+  after_a = @followers[a.index()]
+  after_b = @followers[b.index()]
+  if after_a.later.has(b.index()) { return :earlier }
+  if after_b.later.has(a.index()) { return :later }
+  match (after_a.no_earlier.has(b.index()), after_b.no_earlier.has(a.index())) {
+    (true, true) => :same
+    (true, false) => :no_later
+    (false, true) => :no_earlier
+    (false, false) => :unknown
+  }
+}
+
+spec fn implies(story: Story, link: Link) -> Bool {
+  every spans: List<Span> {
+    if story.allows(spans) { keeps(spans, link) }
+  }
+}
+
+spec fn follow(story: Story, from: Edge, followers: Followers) -> Bool {
+  every index: Size {
+    (if followers.no_earlier.has(index) {
+      implies(story, Link { from, to: Edge.at_index(index), is_strict: false })
+    })
+      and (if followers.later.has(index) {
+        implies(story, Link { from, to: Edge.at_index(index), is_strict: true })
+      })
+  }
+}
+
+// Follows every chain of links from `origin`. A chain is strict if any of its links is, so an edge
+// may be visited twice: once as no earlier, and once as later.
+fn followers_of(story: Story, outgoing: [List<Link>], origin: Edge) -> Followers {
+  proved require every index, links in outgoing {
+    every link in links { link.from == Edge.at_index(index) and implies(story, link) }
+  }
+
+  claim follow(story, origin, result)
+
+  var found = Followers { no_earlier: BitSet.new(), later: BitSet.new() }
+  var chains: List<Link> = [Link { from: origin, to: origin, is_strict: false }]
+  while chains.pop() is some(chain) {
+    invariant follow(story, origin, found)
+    invariant every pending in chains { pending.from == origin and implies(story, pending) }
+
+    index = chain.to.index()
+    is_new = found.no_earlier.add(index)
+    is_newly_later = chain.is_strict and found.later.add(index)
+    if not (is_new or is_newly_later) { continue }
+
+    for link in outgoing[index] {
+      chains.push(Link { from: origin, to: link.to, is_strict: chain.is_strict or link.is_strict })
+    }
+  }
+
+  found
+}
