@@ -86,7 +86,7 @@ spec fn is_true_in(spans: [Span], story: Story, step: Step) -> Bool {
   index < story.statements.size and story.statements[index].holds(spans)
 }
 
-spec fn is_impossible(story: Story, steps: [Step]) -> Bool {
+pub spec fn is_impossible(story: Story, steps: [Step]) -> Bool {
   every spans: List<Span> {
     if spans.size == story.names.size and every span in spans { span.start < span.end } {
       any step in steps { not is_true_in(spans, story, step) }

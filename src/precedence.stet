@@ -1,7 +1,7 @@
 // What a story's statements settle about the order of each two edges, and what they leave open.
 import bitset { BitSet }
 import ./relations { Span }
-import ./story { Edge, Link, Story, keeps, time_of }
+import ./story { Edge, Link, Story, end_of, keeps, start_of, time_of }
 
 // The last three each leave more than one order open.
 pub table Order | is_settled: Bool {
@@ -60,6 +60,24 @@ pub fn Precedence.order(self, a: Edge, b: Edge) -> Order {
     (true, false) => :no_later
     (false, true) => :no_earlier
     (false, false) => :unknown
+  }
+}
+
+// Whether an edge keeps its order with every other edge, however the story happened.
+pub spec fn never_moves(story: Story, edge: Edge) -> Bool {
+  every one: List<Span>, another: List<Span>, other: Edge {
+    if story.allows(one) and story.allows(another) and other.episode < story.names.size {
+      (time_of(edge, one) - time_of(other, one)).sign()
+        == (time_of(edge, another) - time_of(other, another)).sign()
+    }
+  }
+}
+
+pub fn Precedence.is_firm(self, edge: Edge) -> Bool {
+  claim if result { never_moves(@story, edge) }
+
+  every episode in 0..@story.names.size {
+    @order(edge, start_of(episode)).is_settled and @order(edge, end_of(episode)).is_settled
   }
 }
 
