@@ -71,3 +71,11 @@ fn spans_in(instants: [Instant], story: Story) -> List<Span> {
 pub fn Chronology.order(self, a: Size, b: Size) -> Order {
   @precedence.order(@instants[a][0], @instants[b][0])
 }
+
+// How the start of the episode at a position in the telling lies against that of the one before.
+pub fn Chronology.turn_at(self, position: Size) -> Order {
+  require position > 0
+
+  telling = @precedence.story.telling
+  @precedence.order(start_of(telling[position].episode), start_of(telling[position - 1].episode))
+}

@@ -37,6 +37,8 @@ pub fn Edge.at_index(index: Size) -> Edge {
 
 pub fn Story.edge_count(self) -> Size { 2 * @names.size }
 
+pub fn Story.describe(self, edge: Edge) -> Text { "{@names[edge.episode]} {edge.side.verb}" }
+
 pub fn Statement.holds(self, spans: [Span]) -> Bool {
   @subject < spans.size
     and @object < spans.size
