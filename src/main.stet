@@ -1,15 +1,20 @@
 import cli
 import io
 import system
-import ./chronology
+import ./chronology { Verdict }
 import ./parser
+import ./picture/page
 import ./report
+import ./story { Story }
 
 // Works out what happened when in a story, from statements such as "the wreck during the storm".
 // Reads standard input if there's no FILE.
-data Options { file: cli.FileOrDash? }
+data Options {
+  file: cli.FileOrDash?,
+  svg: cli.FileOrDash?,  // save the picture too, or with -, print it in place of the report
+}
 
-Options is cli.Cli { file as "FILE" }
+Options is cli.Cli { file as "FILE", svg as "--svg OUT" }
 
 table Exit    | code: u8 {
   possible    | 0
@@ -34,19 +39,37 @@ fn refuse(unreadable: parser.Unreadable) -> u8 {
   Exit.bad_input.code
 }
 
+fn would_overwrite_story(options: Options) -> Bool {
+  options.file?.path() is some(input)
+    and options.svg?.path() is some(output)
+    and io.is_same_file(input, output)
+}
+
+fn present(story: Story, verdict: Verdict, svg: cli.FileOrDash?) {
+  if svg is some(target) {
+    picture = page.draw(story, verdict)
+    io.save_or_print(target.path(), add => add(picture))
+    if target.path() is none { return }
+  }
+
+  io.with_stdout(add => add(report.write(story, verdict)))
+}
+
 fn main() -> u8 {
   options = cli.read<Options>("storytime") catch e { return cli.report(e) }
   bytes = io.reader_or_stdin(options.file?.path()).read_all() catch e {
     return complain(:bad_input, "{e}")
   }
 
+  is_clash = would_overwrite_story(options) catch e { return complain(:lost_output, "{e}") }
+  if is_clash {
+    return complain(:bad_input, "the picture would overwrite the story")
+  }
+
   text = bytes.utf8() else return complain(:bad_input, "the story isn't UTF-8 text")
   story = parser.parse(text) catch unreadable { return refuse(unreadable) }
-
   verdict = chronology.judge(story)
-  io.with_stdout(add => add(report.write(story, verdict))) catch e {
-    return complain(:lost_output, "{e}")
-  }
+  present(story, verdict, options.svg) catch e { return complain(:lost_output, "{e}") }
 
   if verdict is :possible(_) { Exit.possible.code } else { Exit.impossible.code }
 }

@@ -1,5 +1,5 @@
 // These tests run the real main on a simulated machine.
-import server/scenarios { CommandResult, run_command, write_file }
+import server/scenarios { CommandResult, read_file, run_command, write_file }
 
 const tale = "- wake\n- storm\nstorm before wake\n"
 
@@ -39,5 +39,27 @@ test "input that can't be read exits with 2, and says why" with scenarios {
 
     write_file("latin", [u8(45), 0xe9])
     expect run_command("latin") == refusal("the story isn't UTF-8 text")
+  })
+}
+
+test "the picture is saved beside the report, or printed in its place" with scenarios {
+  with_tool(() => {
+    expect run_command("tale --svg out.svg") == run_command("tale")
+    printed = run_command("tale --svg -").stdout
+    expect printed.starts_with("<svg ") and printed.ends_with("</svg>\n")
+    expect read_file("out.svg") == printed
+  })
+}
+
+test "the picture never replaces the story" with scenarios {
+  with_tool(() => {
+    expect run_command("tale --svg ./tale") == refusal("the picture would overwrite the story")
+    expect read_file("tale") == tale
+  })
+}
+
+test "a picture that can't be saved exits with 3" with scenarios {
+  with_tool(() => {
+    expect run_command("tale --svg nowhere/out.svg").exit_code == 3
   })
 }
