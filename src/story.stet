@@ -39,6 +39,16 @@ pub fn Story.edge_count(self) -> Size { 2 * @names.size }
 
 pub fn Story.describe(self, edge: Edge) -> Text { "{@names[edge.episode]} {edge.side.verb}" }
 
+// Where an episode comes in the telling.
+pub fn Story.positions_of(self, episode: Episode) -> List<Size> {
+  var positions = List<Size>()
+  for position, stop in @telling {
+    if stop.episode == episode { positions.push(position) }
+  }
+
+  positions
+}
+
 pub fn Statement.holds(self, spans: [Span]) -> Bool {
   @subject < spans.size
     and @object < spans.size

@@ -1,0 +1,113 @@
+// Where the bars go, and where the links from the reader's line land on them.
+import ../chronology { Chronology }
+import ../relations { Span }
+import ../rows
+import ../story { Episode, Story }
+import ./canvas { margin }
+import ./lettering
+
+// The least distance between two instants. A soft edge fades over this much of its own bar, so it
+// never reaches past another edge.
+pub const gap = 30
+
+// Links come down in lanes of this width.
+const lane_width = 20
+
+pub data Layout {
+  rows: List<List<Episode>>,
+  bars: List<Span>,     // The left and right of each episode's bar.
+  landings: List<Int>,  // For each position in the telling, the x at which its link meets its bar.
+}
+
+pub fn min_width(chronology: Chronology) -> Int {
+  xs = tightest_xs(chronology)
+  2 * margin + xs[xs.size - 1]
+}
+
+pub fn arrange(chronology: Chronology, width: Int, stop_xs: [Int]) -> Layout {
+  // The bars, measured in pixels, satisfy every statement.
+  claim chronology.precedence.story.allows(result.bars)
+
+  xs = spread(tightest_xs(chronology), width)
+  bars = chronology.spans.map(span => Span { start: xs[span.start], end: xs[span.end] })
+  packed = rows.pack(chronology)
+  landings = land_links(chronology.precedence.story, packed, bars, width, stop_xs)
+  Layout { rows: packed, bars, landings }
+}
+
+spec fn is_rising(xs: [Int]) -> Bool {
+  every j in 0..xs.size {
+    every i in 0..j { xs[i] < xs[j] }
+  }
+}
+
+// Puts each instant as far left as it can go, while every bar has room for its name and its links.
+fn tightest_xs(chronology: Chronology) -> List<Int> {
+  claim is_rising(result)
+
+  story = chronology.precedence.story
+  var xs = List<Int>()
+  for instant in chronology.instants {
+    invariant is_rising(xs)
+
+    var x = if xs.last() is some(previous) { previous + gap } else { 0 }
+    for edge in instant {
+      if edge.side is :end {
+        x = max(x, xs[chronology.spans[edge.episode].start] + min_length(story, edge.episode))
+      }
+    }
+
+    xs.push(x)
+  }
+
+  xs
+}
+
+fn min_length(story: Story, episode: Episode) -> Int {
+  for_links = lane_width * (story.positions_of(episode).size + 2)
+  max(lettering.width(story.names[episode], 13) + gap, for_links)
+}
+
+// Shares the spare width out between the instants.
+fn spread(xs: [Int], width: Int) -> List<Int> {
+  claim if is_rising(xs) { is_rising(result) }
+
+  spare = Size(width - 2 * margin - xs[xs.size - 1])
+  share = spare / (xs.size - 1)
+  left = margin + spare % (xs.size - 1) / 2
+  List.filled_by(xs.size, i => left + xs[i] + share * i)
+}
+
+// Gives each link a lane over its bar. It prefers one with no other link in it, then one behind few
+// bars, and then one near its stop.
+fn land_links(
+  story: Story,
+  packed: [List<Episode>],
+  bars: [Span],
+  width: Int,
+  stop_xs: [Int],
+) -> List<Int> {
+  var landings = List.filled(story.telling.size, 0)
+  var links_in = List.filled(width / lane_width, 0), bars_in = List.filled(width / lane_width, 0)
+  for episode in packed.flat_map(row => row) {
+    (first, last) = (bars[episode].start.ceil_div(lane_width), bars[episode].end / lane_width)
+    var free = List.filled_by(last - first - 1, i => first + 1 + i), chosen = List<Int>()
+    positions = story.positions_of(episode)
+    for position in positions {
+      best = free.find_min_by(
+        lane => (links_in[lane], bars_in[lane], (lane * lane_width - stop_xs[position]).abs())
+      ) else panic("a bar has a lane for each of its links")
+      chosen.push(free.remove(best))
+    }
+
+    // Sorting keeps the links to one bar from crossing each other.
+    for i, lane in chosen.sorted() {
+      landings[positions[i]] = lane * lane_width
+      links_in[lane] += 1
+    }
+
+    for lane in first - 1..=last + 1 { bars_in[lane] += 1 }
+  }
+
+  landings
+}
