@@ -3,17 +3,26 @@ import markup
 import ../chronology { Verdict }
 import ../story { Story }
 import ./canvas { Panel, margin }
+import ./layout
 import ./lettering
 import ./readers_line
+import ./timeline
 
 const style: Html = embed "style.html"
 const min_width = 1000
 
 pub fn draw(story: Story, verdict: Verdict) -> Text {
-  width = max(min_width, readers_line.min_width(story))
+  var width = max(min_width, readers_line.min_width(story))
+  if verdict is :possible(chronology) { width = max(width, layout.min_width(chronology)) }
+
   title = draw_title(story, width)
   telling = readers_line.draw(story, verdict, title.bottom, width)
-  frame(story, width, [title, telling])
+  var panels: List<Panel> = [title, telling]
+  if verdict is :possible(chronology) {
+    panels.push(timeline.draw(chronology, telling.bottom, width))
+  }
+
+  frame(story, width, panels)
 }
 
 fn draw_title(story: Story, width: Int) -> Panel {

@@ -1,8 +1,9 @@
 // These tests read the finished SVG, and not the layout behind it.
 import ../chronology
-import ../model { SmallEpisode }
+import ../model { Saying, SmallEpisode }
+import ../relations { Span }
 import ../samples { story_from }
-import ../story { Stop }
+import ../story { Edge, Stop }
 
 fn picture_of(story: Story) -> Text { draw(story, chronology.judge(story)) }
 
@@ -45,4 +46,75 @@ test "a story's words can't become markup" {
   svg = picture_of(story_from("title: </title><script>; - <script>&\u{1}: \"<script>"))
   expect not svg.contains("<script") and not svg.contains("\u{1}")
   expect svg.contains("&lt;script&gt;&amp;")
+}
+
+fn span_of(bar: Str) -> Span {
+  start = number(bar, "rect", "x")
+  Span { start, end: start + number(bar, "rect", "width") }
+}
+
+test "the drawn bars satisfy every statement, and none covers another" (
+  seed: u16,
+  sayings: List<Saying>,
+) {
+  story = model.possible_story(seed, sayings)
+  bars = groups(picture_of(story), "bar")
+  expect bars.map(bar => name_in(bar)) == story.names
+
+  spans = bars.map(bar => span_of(bar))
+  expect story.allows(spans)
+  for i, bar in bars {
+    for j in 0..i {
+      rise = (number(bar, "rect", "y") - number(bars[j], "rect", "y")).abs()
+      expect rise > number(bar, "rect", "height")
+        or spans[i].end <= spans[j].start
+        or spans[j].end <= spans[i].start
+    }
+  }
+}
+
+test "an edge is drawn sharp just if no timing moves it" (seed: u16, sayings: List<Saying>) {
+  story = model.possible_story(seed, sayings)
+  allowed = model.timings_for(story.statements)
+  bars = groups(picture_of(story), "bar")
+  edges = List.filled_by(story.edge_count(), index => Edge.at_index(index))
+  for edge in edges {
+    is_firm = edges.all(other => {
+      (before, tied, after) = model.orders_seen(allowed, edge, other)
+      [before, tied, after].count(seen => seen) == 1
+    })
+
+    bar = bars[edge.episode]
+    offset = if edge.side is :start { "0.00000" } else { "1.00000" }
+    expect bar.contains("firm {edge.side.name}") == is_firm
+    expect number(bar, "stop offset=\"{offset}\"", "stop-opacity") == if is_firm { 1 } else { 0 }
+  }
+}
+
+test "each stop is linked to its own bar" (
+  seed: u16,
+  sayings: List<Saying>,
+  returns: List<SmallEpisode>,
+) {
+  var story = model.possible_story(seed, sayings)
+  story.telling = returns.map(episode => Stop { episode }) + story.telling
+  svg = picture_of(story)
+  links = svg.lines().filter(line => line.starts_with("<path class=\"link\""))
+  expect links.size == story.telling.size
+
+  bars = groups(svg, "bar")
+  for position, stop in groups(svg, "stop") {
+    bar = bars.first_where(bar => name_in(bar) == name_in(stop)) else panic("it has a bar")
+    path = between(links[position], " d=\"", "\"")
+    expect path.starts_with("M{number(stop, "circle", "cx")} ")
+    expect path.ends_with(" {number(bar, "rect", "y")}")
+    expect between(path, "L", " ").to_int() is some(x) and span_of(bar).start < x < span_of(bar).end
+  }
+}
+
+test "edges are tied only if they must coincide" {
+  in_legend = 1
+  expect picture_of(story_from("- a; - b; a within b")).count("class=\"tie\"") == in_legend
+  expect picture_of(story_from("- a; - b; a coincides with b")).count("class=\"tie\"")
+    == in_legend + 2
 }

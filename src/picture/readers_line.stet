@@ -33,7 +33,7 @@ pub fn draw(story: Story, verdict: Verdict, top: Int, width: Int) -> Panel {
   var drawing =
     canvas.heading(top + 30, "As told", "the order in which the reader meets the episodes")
   drawing.add("""
-    <line x1="{margin}" y1="{y}" x2="{width - margin}" y2="{y}" stroke="#b9ae9e" stroke-width="2"/>
+    <line class="axis" x1="{margin}" y1="{y}" x2="{width - margin}" y2="{y}"/>
 
     """)
   for position, stop in story.telling {

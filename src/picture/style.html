@@ -8,4 +8,9 @@ text { font-family: Helvetica, Arial, "Liberation Sans", sans-serif; font-size: 
 .number { font-size: 12px; font-weight: bold; text-anchor: middle; fill: #fff }
 .turn { font-size: 10px; text-anchor: middle; fill: #7d7468 }
 .turn.earlier { font-weight: bold; fill: #2b2723 }
+.axis { fill: none; stroke: #b9ae9e; stroke-width: 2 }
+.link { fill: none; stroke-width: 1.75; opacity: 0.6 }
+.link:hover { stroke-width: 4; opacity: 1 }
+.badge text { font-size: 10px }
+.tie { stroke: #4a433b; stroke-width: 1.5; stroke-linecap: round; stroke-dasharray: 0.1 4 }
 </style>

@@ -1,0 +1,128 @@
+// The bars of a possible story, and the links that come down to them from the reader's line.
+import markup
+import ../chronology { Chronology }
+import ../precedence { Precedence }
+import ../relations { Side, Span }
+import ../story { Episode, end_of, start_of }
+import ./canvas { Panel, margin }
+import ./layout { Layout }
+import ./readers_line
+
+const bar_height = 34
+const row_pitch = 54
+
+// `top` is where the reader's line ends.
+pub fn draw(chronology: Chronology, top: Int, width: Int) -> Panel {
+  telling = chronology.precedence.story.telling
+  stop_xs =
+    List.filled_by(telling.size, position => readers_line.stop_x(position, telling.size, width))
+  plan = layout.arrange(chronology, width, stop_xs)
+
+  // A wider picture needs a taller fan of links, or they'd cross at too flat an angle to follow.
+  fan_bottom = top + min(width / 7, 400)
+  var ys = List.filled(plan.bars.size, 0)
+  for index, row in plan.rows {
+    for episode in row { ys[episode] = fan_bottom + 12 + index * row_pitch }
+  }
+
+  var links = List<Html>(), badges = List<Html>()
+  for position, stop in telling {
+    (x, y, ink) = (plan.landings[position], ys[stop.episode], canvas.ink(stop.episode))
+    links.push(draw_link(ink, (stop_xs[position], top), fan_bottom, (x, y)))
+    badges.push(draw_badge(ink, position, x, y))
+  }
+
+  ties = draw_ties(chronology, plan, ys)
+  bars = List.filled_by(
+    plan.bars.size,
+    episode => draw_bar(chronology.precedence, episode, plan.bars[episode], ys[episode]),
+  )
+  axis = draw_axis(fan_bottom + 12 + plan.rows.size * row_pitch, width)
+  Panel { drawing: "{links}{ties}{bars}{badges}{axis.drawing}", bottom: axis.bottom }
+}
+
+// Curves across as far down as `bend`, and then drops straight to the bar.
+fn draw_link(ink: Str, from: (Int, Int), bend: Int, to: (Int, Int)) -> Html {
+  middle = (from.1 + bend) / 2
+  """
+    <path class="link" stroke="{ink}" d="M{from.0} {from.1}C{from.0} {middle} {to.0} {middle} {to.0} {bend}L{to.0} {to.1}"/>
+
+    """
+}
+
+fn draw_badge(ink: Str, position: Size, x: Int, y: Int) -> Html {
+  """
+    <g class="badge"><circle cx="{x}" cy="{y - 2}" r="9" fill="{ink}"/><text class="number" x="{x}" y="{y + 2}">{position + 1}</text></g>
+
+    """
+}
+
+fn draw_bar(precedence: Precedence, episode: Episode, bar: Span, y: Int) -> Html {
+  (ink, wash, length) = (canvas.ink(episode), canvas.wash(episode), bar.end - bar.start)
+  is_start_firm = precedence.is_firm(start_of(episode))
+  is_end_firm = precedence.is_firm(end_of(episode))
+
+  fade = F64(layout.gap) / F64(length)
+  stops: List<Html> = [
+    gradient_stop(0.0, wash, is_solid: is_start_firm),
+    gradient_stop(fade, wash, is_solid: true),
+    gradient_stop(1.0 - fade, wash, is_solid: true),
+    gradient_stop(1.0, wash, is_solid: is_end_firm),
+  ]
+  var shapes: List<Html> = [
+    "<linearGradient id=\"bar{episode}\">{stops}</linearGradient>",
+    "<rect x=\"{bar.start}\" y=\"{y}\" width=\"{length}\" height=\"{bar_height}\" fill=\"url(#bar{episode})\"/>",
+  ]
+  if is_start_firm { shapes.push(draw_cap(:start, ink, bar.start, y)) }
+  if is_end_firm { shapes.push(draw_cap(:end, ink, bar.end, y)) }
+
+  name = precedence.story.names[episode]
+  shapes.push("<text class=\"name\" x=\"{bar.start + length / 2}\" y=\"{y + 23}\">{name}</text>")
+  "<g class=\"bar\">{shapes}</g>\n"
+}
+
+fn gradient_stop(offset: F64, color: Str, is_solid: Bool) -> Html {
+  opacity = if is_solid { 1 } else { 0 }
+  "<stop offset=\"{offset.to_fixed(5)}\" stop-color=\"{color}\" stop-opacity=\"{opacity}\"/>"
+}
+
+// A cap lies inside its bar.
+fn draw_cap(side: Side, ink: Str, x: Int, y: Int) -> Html {
+  left = match side {
+    :start => x
+    :end => x - 3
+  }
+
+  "<rect class=\"firm {side}\" x=\"{left}\" y=\"{y}\" width=\"3\" height=\"{bar_height}\" fill=\"{ink}\"/>"
+}
+
+// Joins the edges that certainly coincide, which would be hard to see if they're soft or far apart.
+fn draw_ties(chronology: Chronology, plan: Layout, ys: [Int]) -> List<Html> {
+  var ties = List<Html>()
+  for instant in chronology.instants {
+    if instant.size == 1 { continue }
+
+    x = plan.bars[instant[0].episode].at(instant[0].side)
+    tops = instant.map(edge => ys[edge.episode]).sorted()
+    (from, to) = (tops[0] - 6, tops[tops.size - 1] + bar_height + 6)
+    ties.push("<line class=\"tie\" x1=\"{x}\" y1=\"{from}\" x2=\"{x}\" y2=\"{to}\"/>\n")
+  }
+
+  ties
+}
+
+const legend: Html = embed "legend.html"
+
+fn draw_axis(y: Int, width: Int) -> Panel {
+  heading = canvas.heading(
+    y + 26,
+    "As it happened",
+    "time runs from left to right, and lengths mean nothing",
+  )
+  drawing: Html = """
+    <path class="axis" d="M{margin} {y}H{width - margin}m-9 -5l9 5l-9 5"/>
+    {heading}<g transform="translate({margin} {y + 42})">{legend}</g>
+
+    """
+  Panel { drawing, bottom: y + 58 }
+}
