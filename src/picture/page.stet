@@ -5,6 +5,7 @@ import ../story { Story }
 import ./canvas { Panel, margin }
 import ./layout
 import ./lettering
+import ./questions
 import ./readers_line
 import ./timeline
 
@@ -19,7 +20,8 @@ pub fn draw(story: Story, verdict: Verdict) -> Text {
   telling = readers_line.draw(story, verdict, title.bottom, width)
   var panels: List<Panel> = [title, telling]
   if verdict is :possible(chronology) {
-    panels.push(timeline.draw(chronology, telling.bottom, width))
+    bars = timeline.draw(chronology, telling.bottom, width)
+    panels += [bars, questions.draw(chronology, bars.bottom, width)]
   }
 
   frame(story, width, panels)

@@ -118,3 +118,18 @@ test "edges are tied only if they must coincide" {
   expect picture_of(story_from("- a; - b; a coincides with b")).count("class=\"tie\"")
     == in_legend + 2
 }
+
+fn questions_in(svg: Str) -> List<Text> {
+  svg.lines()
+    .filter(line => line.contains("class=\"question\""))
+    .map(line => between(line, ">", "<"))
+}
+
+test "open orders are put as questions, and any that don't fit are counted" {
+  expect questions_in(picture_of(story_from("- a; - b; a before b"))).is_empty()
+  expect questions_in(picture_of(story_from("- a; - b; a overlaps b; a ends no later than b ends")))
+    == ["a starts before, when or after b starts?", "a ends before or when b ends?"]
+
+  unrelated = picture_of(story_from("- a; - b; - c"))
+  expect questions_in(unrelated).size == 8 and unrelated.contains("8 of the 12 orders")
+}
