@@ -120,12 +120,15 @@ fn conflict(story: Story, circle: Circle) -> List<Text> {
 }
 
 fn explain(story: Story, step: Step) -> Text {
-  words = if step.link.is_strict { "before" } else { "no later than" }
-  source: Text = if step.statement is some(index) {
-    "line {story.statements[index].line_number}"
-  } else {
-    "it takes time"
-  }
+  (from, to) = (story.describe(step.link.from), story.describe(step.link.to))
+  "{from} {step_words(step)} {to} ({step_source(story, step)})"
+}
 
-  "{story.describe(step.link.from)} {words} {story.describe(step.link.to)} ({source})"
+pub fn step_words(step: Step) -> Text {
+  if step.link.is_strict { "before" } else { "no later than" }
+}
+
+pub fn step_source(story: Story, step: Step) -> Text {
+  index = step.statement else return "it takes time"
+  "line {story.statements[index].line_number}"
 }

@@ -7,6 +7,7 @@ import ./layout
 import ./lettering
 import ./questions
 import ./readers_line
+import ./ring
 import ./timeline
 
 const style: Html = embed "style.html"
@@ -16,16 +17,22 @@ pub fn draw(story: Story, verdict: Verdict) -> Text {
   var width = max(min_width, readers_line.min_width(story))
   if verdict is :possible(chronology) { width = max(width, layout.min_width(chronology)) }
 
-  title = draw_title(story, width)
-  telling = readers_line.draw(story, verdict, title.bottom, width)
-  var panels: List<Panel> = [title, telling]
-  if verdict is :possible(chronology) {
-    bars = timeline.draw(chronology, telling.bottom, width)
-    panels += [bars, questions.draw(chronology, bars.bottom, width)]
+  var panels: List<Panel> = [draw_title(story, width)]
+  panels.push(readers_line.draw(story, verdict, bottom_of(panels), width))
+  match verdict {
+    :possible(chronology) => {
+      panels.push(timeline.draw(chronology, bottom_of(panels), width))
+      panels.push(questions.draw(chronology, bottom_of(panels), width))
+    }
+    :impossible(circles) => for circle in circles {
+      panels.push(ring.draw(story, circle, bottom_of(panels), width))
+    }
   }
 
   frame(story, width, panels)
 }
+
+fn bottom_of(panels: [Panel]) -> Int { panels[panels.size - 1].bottom }
 
 fn draw_title(story: Story, width: Int) -> Panel {
   var drawing: Html = "", y = 20
@@ -38,7 +45,7 @@ fn draw_title(story: Story, width: Int) -> Panel {
 }
 
 fn frame(story: Story, width: Int, panels: [Panel]) -> Text {
-  height = panels[panels.size - 1].bottom + margin
+  height = bottom_of(panels) + margin
   document: Html = """
     <svg xmlns="http://www.w3.org/2000/svg" width="{width}" height="{height}" viewBox="0 0 {width} {height}">
     <title>{story.title else "A story's chronology"}</title>

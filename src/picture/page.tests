@@ -133,3 +133,12 @@ test "open orders are put as questions, and any that don't fit are counted" {
   unrelated = picture_of(story_from("- a; - b; - c"))
   expect questions_in(unrelated).size == 8 and unrelated.contains("8 of the 12 orders")
 }
+
+test "an impossible story shows its circles, and no bars" {
+  svg = picture_of(story_from("- a; - b; - c; - d; a before b; d after a; b before a; c meets c"))
+  expect groups(svg, "bar").is_empty() and svg.count("class=\"ring\"") == 2
+  expect groups(svg, "statement").map(group => between(group, ">line ", "<")) == ["5", "7", "8"]
+  expect groups(svg, "edge").map(group => between(between(group, "<text", "/text"), ">", "<"))
+    == ["a ends", "b starts", "b ends", "a starts", "c starts", "c ends"]
+  expect groups(svg, "stop bystander").map(stop => name_in(stop)) == ["d"]
+}

@@ -37,14 +37,21 @@ pub fn draw(story: Story, verdict: Verdict, top: Int, width: Int) -> Panel {
 
     """)
   for position, stop in story.telling {
-    drawing.add(
+    shapes =
       draw_stop(position, stop.episode, captions[position], stop_x(position, count, width), y)
-    )
+    class = if is_bystander(verdict, stop.episode) { "stop bystander" } else { "stop" }
+    drawing.add("<g class=\"{class}\">{shapes}</g>\n")
   }
 
   if verdict is :possible(chronology) { drawing.add(draw_turns(chronology, y, width)) }
 
   Panel { drawing, bottom: y + radius }
+}
+
+// In an impossible story, the episodes that are on no circle are dimmed.
+fn is_bystander(verdict: Verdict, episode: Episode) -> Bool {
+  verdict is :impossible(circles)
+    and not circles.any(circle => circle.steps.any(step => step.link.from.episode == episode))
 }
 
 type Style = name | note
@@ -64,7 +71,7 @@ fn draw_stop(position: Size, episode: Episode, caption: [(Style, Text)], x: Int,
 
   disc: Html = "<circle cx=\"{x}\" cy=\"{y}\" r=\"{radius}\" fill=\"{canvas.ink(episode)}\"/>"
   number: Html = "<text class=\"number\" x=\"{x}\" y=\"{y + 4}\">{position + 1}</text>"
-  "<g class=\"stop\">{lines}{disc}{number}</g>\n"
+  "{lines}{disc}{number}"
 }
 
 fn draw_turns(chronology: Chronology, y: Int, width: Int) -> Html {

@@ -13,4 +13,11 @@ text { font-family: Helvetica, Arial, "Liberation Sans", sans-serif; font-size: 
 .link:hover { stroke-width: 4; opacity: 1 }
 .badge text { font-size: 10px }
 .tie { stroke: #4a433b; stroke-width: 1.5; stroke-linecap: round; stroke-dasharray: 0.1 4 }
+.bystander circle { fill: #c4bbad }
+.bystander .name, .bystander .note { fill: #9a9083 }
+.conflict { fill: #fdf1ec; stroke: #e3b5aa }
+.alarm { fill: #b3261e }
+.ring { fill: none; stroke: #b3261e; stroke-width: 2 }
+.edge { font-weight: bold }
+.step text { font-size: 11px; text-anchor: middle }
 </style>
