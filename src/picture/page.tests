@@ -1,9 +1,10 @@
 // These tests read the finished SVG, and not the layout behind it.
+import random
 import ../chronology
 import ../model { Saying, SmallEpisode }
-import ../relations { Span }
+import ../relations { Relation, Span }
 import ../samples { story_from }
-import ../story { Edge, Stop }
+import ../story { Edge, Statement, Stop }
 
 fn picture_of(story: Story) -> Text { draw(story, chronology.judge(story)) }
 
@@ -142,3 +143,56 @@ test "an impossible story shows its circles, and no bars" {
     == ["a ends", "b starts", "b ends", "a starts", "c starts", "c ends"]
   expect groups(svg, "stop bystander").map(stop => name_in(stop)) == ["d"]
 }
+
+type LargeEpisode = Int where 0 <= it < 16
+
+// These stories are too large for the model, but each is true of a timing that it was made from.
+test "a larger story's sharp edges agree with how it really happened" (
+  seed: u64,
+  sayings: List<(LargeEpisode, Relation)>,
+) {
+  var rng = random.new(seed), truth = List<Span>()
+  for _ in 0..16 {
+    start = rng.below(12)
+    truth.push(Span { start, end: start + 1 + rng.below(5) })
+  }
+
+  var story = story_from(List.filled_by(16, episode => "- e{episode}").join("; "))
+  for (subject, relation) in sayings {
+    for object in 0..16 {
+      statement = Statement { subject, relation, object, line_number: 0, text: "" }
+      if statement.holds(truth) { story.statements.push(statement) }
+    }
+  }
+
+  // Relating most neighboring edges leaves some of them sharp.
+  edges = List.filled_by(32, index => Edge.at_index(index)).sorted_by(edge => time_in(truth, edge))
+  for i in 1..edges.size {
+    (a, b) = (edges[i - 1], edges[i])
+    if rng.below(16) == 0 { continue }
+    relation = Relation.edges(
+      a.side,
+      if time_in(truth, a) == time_in(truth, b) { :same } else { :earlier },
+      b.side,
+    )
+    story.statements.push(Statement {
+      subject: a.episode,
+      relation,
+      object: b.episode,
+      line_number: 0,
+      text: "",
+    })
+  }
+
+  bars = groups(picture_of(story), "bar")
+  drawn = bars.map(bar => span_of(bar))
+  expect story.allows(drawn)
+  for edge in edges.filter(edge => bars[edge.episode].contains("firm {edge.side.name}")) {
+    expect every other in edges {
+      (time_in(drawn, edge) - time_in(drawn, other)).sign()
+        == (time_in(truth, edge) - time_in(truth, other)).sign()
+    }
+  }
+}
+
+fn time_in(spans: [Span], edge: Edge) -> Int { spans[edge.episode].at(edge.side) }

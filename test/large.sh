@@ -1,0 +1,32 @@
+#!/bin/sh
+# Runs stories of 2,000 episodes, far more than a short story has, through the built program.
+set -eu
+
+# Prints a story in which each episode has the relation $1 to the next.
+chain() {
+  awk -v phrase="$1" 'BEGIN {
+    for (i = 2000; i >= 1; i--) print "- e" i
+    for (i = 1; i < 2000; i++) print "e" i, phrase, "e" (i + 1)
+  }'
+}
+
+has_lines() {
+  found=$(grep -cF -- "$2" picture.svg || true)
+  [ "$found" = "$1" ] || { echo "expected $1 lines with '$2', but found $found"; exit 1; }
+}
+
+for phrase in before during meets; do
+  chain "$phrase" | "$PROGRAM" --svg picture.svg > report
+  has_lines 2000 'firm start'
+  grep -qF 'the only one that fits' report
+done
+
+chain overlaps | "$PROGRAM" --svg picture.svg > report
+has_lines 2000 '<g class="bar">'
+has_lines 0 'firm start'
+
+code=0
+{ chain before; echo 'e2000 before e1'; } | "$PROGRAM" --svg picture.svg > report || code=$?
+[ "$code" = 1 ]
+has_lines 2000 '<g class="statement">'
+has_lines 0 '<g class="bar">'
