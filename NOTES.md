@@ -17,3 +17,12 @@
 
 ## Other rules
 - Every episode takes some time: it starts before it ends.
+- The telling order is never evidence of what happened first. It only breaks ties in where soft edges are drawn.
+- A line that begins with a dash is always an episode, even if its words read like a statement. A name can't begin with `#` or `-`, and a comment takes a whole line.
+- A statement may come above the episodes that it names. A name may contain a phrase's words, unless a statement then has two readings.
+- `A ends when B` and the like are refused, since they don't say which edge of B is meant.
+- A story needs at least one episode, and has at most one title.
+- The circles that are shown share no statement, and the story is possible without all of their statements. So mending one circle may bring another to light.
+- An impossible story still gets its reader's line, with the episodes that are on no circle dimmed.
+- The picture asks at most eight of the open questions, those whose edges are closest in the drawn order, and says how many there are.
+- `--svg` replaces an existing file, but never the story's own file when that's named on the command line.
