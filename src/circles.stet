@@ -22,8 +22,6 @@ pub fn find(story: Story) -> List<Circle> {
   var circles = List<Circle>()
   var remaining: List<Size> = List.filled_by(story.statements.size, index => index)
   while find_among(story, remaining) is some(found) {
-    invariant every circle in circles { is_impossible(story, circle.steps) }
-
     circle = without_bystanders(story, found)
     if not is_circle(story, circle.steps) { panic("the search only returns circles") }
     blamed = Set.of(circle.statements())

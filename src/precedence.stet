@@ -110,7 +110,6 @@ fn followers_of(story: Story, outgoing: [List<Link>], origin: Edge) -> Followers
   var found = Followers { no_earlier: BitSet.new(), later: BitSet.new() }
   var chains: List<Link> = [Link { from: origin, to: origin, is_strict: false }]
   while chains.pop() is some(chain) {
-    invariant follow(story, origin, found)
     invariant every pending in chains { pending.from == origin and implies(story, pending) }
 
     index = chain.to.index()

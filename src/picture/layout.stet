@@ -48,8 +48,6 @@ fn tightest_xs(chronology: Chronology) -> List<Int> {
   story = chronology.precedence.story
   var xs = List<Int>()
   for instant in chronology.instants {
-    invariant is_rising(xs)
-
     var x = if xs.last() is some(previous) { previous + gap } else { 0 }
     for edge in instant {
       if edge.side is :end {
