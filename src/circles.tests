@@ -1,5 +1,8 @@
-import ./model { Saying, is_possible }
+import ./deduction
+import ./model { Saying }
 import ./parser
+import ./story { Statement }
+import ./tales
 
 fn blamed_in(statements: Str) -> List<List<Text>> {
   story = parser.parse("- a\n- b\n- c\n- d\n{statements.replace(", ", "\n")}")
@@ -29,8 +32,7 @@ test "a statement on the first circle found is let off if the others conflict wi
   expect blamed_in("a starts before a ends, a meets b, b meets a") == [["a meets b", "b meets a"]]
 }
 
-fn check_against_model(sayings: [Saying]) {
-  story = model.story_of(sayings)
+fn check_circles(story: Story, is_possible: fn([Statement]) -> Bool) {
   var blamed = List<Int>()
   for circle in find(story) {
     statements = circle.statements().map(index => story.statements[index])
@@ -48,8 +50,21 @@ fn check_against_model(sayings: [Saying]) {
 test "each circle conflicts and needs all its statements, and the rest are possible" (
   sayings: List<Saying>,
 ) {
-  check_against_model(sayings)
+  check_circles(model.story_of(sayings), model.is_possible)
 
   // Sayings about one episode mostly conflict by themselves, and would crowd out longer circles.
-  check_against_model(sayings.filter(saying => saying.subject != saying.object))
+  about_pairs = sayings.filter(saying => saying.subject != saying.object)
+  check_circles(model.story_of(about_pairs), model.is_possible)
+}
+
+test "in a larger story too, each circle needs all its statements" (seed: u64) {
+  story = tales.doubtful(seed)
+  check_circles(story, statements => deduction.deduce(story.names.size, statements).is_possible())
+}
+
+test "the larger stories have long circles, several circles and none" {
+  found = List.filled_by(100, seed => find(tales.doubtful(u64(seed))))
+  expect found.count(circles => circles.any(circle => circle.statements().size >= 5)) >= 5
+  expect found.count(circles => circles.size > 1) >= 5
+  expect found.count(circles => circles.is_empty()) >= 5
 }

@@ -1,6 +1,8 @@
+import ./deduction
 import ./model { Saying }
 import ./parser
 import ./story { end_of, start_of }
+import ./tales
 
 fn precedence_of(statements: Str) -> Precedence {
   Precedence.of(parser.parse("- a\n- b\n- c\n{statements.replace(", ", "\n")}"))
@@ -35,5 +37,19 @@ test "an order allows exactly what some timing does" (seed: u16, sayings: List<S
     for b in edges {
       expect possibilities(precedence.order(a, b)) == model.orders_seen(allowed, a, b)
     }
+  }
+}
+
+test "in a larger story, an order allows exactly what can be deduced" (seed: u64) {
+  story = tales.possible(seed)
+  known = deduction.deduce(story.names.size, story.statements)
+  precedence = Precedence.of(story)
+  edges = deduction.edges_of(story.names.size)
+  for a in edges {
+    for b in edges {
+      expect possibilities(precedence.order(a, b)) == known.orders(a, b)
+    }
+
+    expect precedence.is_firm(a) == edges.all(b => known.is_settled(a, b))
   }
 }
