@@ -1,5 +1,9 @@
 import ./chronology
+import ./deduction { Deduction }
 import ./samples { story_from }
+import ./story { Edge }
+import ./tales
+import ./wording { ShownCircle, ShownStep, edge_called }
 
 fn report_on(lines: Str) -> Text {
   story = story_from(lines)
@@ -65,4 +69,115 @@ test "runs of places are shortened" { expect labels([0, 2, 3, 4, 6, 7]) == "[1, 
 
 test "a name can't send codes to the terminal" {
   expect not report_on("title: \u{1b}[2J; - \u{1b}[2J").contains("\u{1b}")
+}
+
+// The rest of these tests read a generated story's report back, and compare it with the model.
+
+fn sections_of(story: Story) -> List<List<Text>> {
+  report = write(story, chronology.judge(story))
+  report.split_text("\n\n").map(section => section.lines().map(line => copy line.trim()))
+}
+
+// Splits "words (remark)".
+fn cut_remark(line: Str) -> (Str, Str) {
+  (words, remark) = line.cut_text(" (")
+  (words, (remark else "").trim_suffix(")"))
+}
+
+test "the report keeps the telling order, and each turn allows just what the story does" (
+  seed: u64,
+  is_doubtful: Bool,
+) {
+  story = if is_doubtful { tales.doubtful(seed) } else { tales.possible(seed) }
+  known = deduction.deduce(story.names.size, story.statements)
+  lines = sections_of(story)[0][1..].map(line => copy line)
+  expect lines.size == story.telling.size
+  for position, stop in story.telling {
+    (entry, turn) = cut_remark(lines[position])
+    note: Text = if stop.note.is_empty() { "" } else { ": {stop.note}" }
+    expect entry == "{position + 1}. {story.names[stop.episode]}{note}"
+    if position > 0 and known.is_possible() {
+      wording.check_turn(story, known, position, turn)
+    } else {
+      expect turn == ""
+    }
+  }
+}
+
+// A line of the story order. Places are numbered from 1, as they're printed.
+type Place { edges: List<Edge>, has_mark: Bool, unordered: List<Int>, maybe_tied: List<Int> }
+
+fn read_place(story: Story, number: Int, line: Str) -> Place {
+  (words, doubts) = cut_remark(line)
+  rest = words.strip_prefix("[{number}] ") else panic("the places are numbered in order")
+  Place {
+    edges: rest[2..].split_text(" = ").map(edge => edge_called(story, edge)),
+    has_mark: rest.starts_with("? "),
+    unordered: numbers_after(doubts, "in any order with ["),
+    maybe_tied: numbers_after(doubts, "may coincide with ["),
+  }
+}
+
+fn numbers_after(doubts: Str, opening: Str) -> List<Int> {
+  (_, some(rest)) = doubts.cut_text(opening) else return []
+  var numbers = List<Int>()
+  for run in rest.cut(']').0.split_text(", ") {
+    (first, last) = run.cut('-')
+    (some(from), some(to)) = (first.to_int(), (last else first).to_int()) else panic("it's a run")
+    for number in from..=to { numbers.push(number) }
+  }
+
+  numbers
+}
+
+// Whether a reader would think that the place `a` can be before `b`, with it, and after it.
+fn stated_orders(place: Place, a: Int, b: Int) -> (Bool, Bool, Bool) {
+  if place.unordered.has(b) { return (true, true, true) }
+  (a < b, a == b or place.maybe_tied.has(b), a > b)
+}
+
+test "the story order says of each two edges just what the statements do" (seed: u64) {
+  story = tales.possible(seed)
+  known = deduction.deduce(story.names.size, story.statements)
+  [_, section] = sections_of(story) else panic("a possible story's report has two sections")
+  places = List.filled_by(section.size - 1, i => read_place(story, i + 1, section[i + 1]))
+  edges = places.flat_map(place => place.edges)
+  expect edges.size == 2 * story.names.size and Set.of(edges).size == edges.size
+  for i, place in places {
+    for a in place.edges {
+      expect place.has_mark == edges.any(b => not known.is_settled(a, b))
+      for j, other in places {
+        for b in other.edges {
+          expect stated_orders(place, i + 1, j + 1) == known.orders(a, b)
+        }
+      }
+    }
+  }
+
+  expect section[0].contains("the only one that fits") == places.all(place => not place.has_mark)
+}
+
+fn read_step(story: Story, line: Str) -> ShownStep {
+  (comparison, source) = cut_remark(line)
+  words: Text = if comparison.contains(" before ") { "before" } else { "no later than" }
+  (from, some(to)) = comparison.cut_text(" {words} ") else panic("a step compares two edges")
+  ShownStep { from: edge_called(story, from), words, to: edge_called(story, to), source }
+}
+
+fn read_circle(story: Story, lines: [Text]) -> ShownCircle {
+  middle = lines.find("because time would run in a circle:") else panic("it's a conflict")
+  ShownCircle {
+    heading: lines[0],
+    statements: lines[1..middle].map(line => {
+      (label, text) = line.cut_text(": ")
+      (copy label, copy (text else ""))
+    }),
+    steps: lines[middle + 1..].map(line => read_step(story, line)),
+  }
+}
+
+test "the report's conflicts are real, and each step says what its line does" (seed: u64) {
+  story = tales.doubtful(seed)
+  if deduction.deduce(story.names.size, story.statements).is_possible() { return }
+  wording.check_conflicts(story, sections_of(story)[1..].map(lines => read_circle(story, lines)))
 }
