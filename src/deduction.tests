@@ -2,7 +2,7 @@
 // what a statement says from `Relation.holds` alone, and shares no links or searches with the code.
 import ./model { Saying }
 import ./relations { Side, Span }
-import ./story { Edge, Statement }
+import ./story { Edge, Episode, Statement, end_of, start_of }
 
 // What's known of one edge against another, from the weakest to the strongest.
 type Bound = free | no_later | earlier
@@ -91,6 +91,17 @@ pub fn Deduction.must_coincide(self, a: Edge, b: Edge) -> Bool {
 }
 
 pub fn Deduction.is_no_later(self, a: Edge, b: Edge) -> Bool { not @orders(a, b).2 }
+
+// The size of the largest group of these episodes in which no two could share a row.
+pub fn Deduction.largest_crowd(self, episodes: [Episode]) -> Int {
+  first = episodes.first() else return 0
+  rivals = episodes[1..].filter(other => {
+    not @is_no_later(end_of(first), start_of(other))
+      and not @is_no_later(end_of(other), start_of(first))
+  })
+
+  max(1 + @largest_crowd(rivals), @largest_crowd(episodes[1..]))
+}
 
 test "deduction finds the same stories possible as trying every timing" (sayings: List<Saying>) {
   statements = model.story_of(sayings).statements

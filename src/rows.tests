@@ -38,17 +38,6 @@ test "a row is in order in every timing, and some timing needs every row" (
   expect rows.size == most_at_once
 }
 
-// The size of the largest group of these episodes in which no two could share a row.
-fn largest_crowd(known: deduction.Deduction, episodes: [Episode]) -> Int {
-  first = episodes.first() else return 0
-  rivals = episodes[1..].filter(other => {
-    not known.is_no_later(end_of(first), start_of(other))
-      and not known.is_no_later(end_of(other), start_of(first))
-  })
-
-  max(1 + largest_crowd(known, rivals), largest_crowd(known, episodes[1..]))
-}
-
 test "a larger story's rows are in a certain order, and no fewer would do" (seed: u64) {
   story = tales.possible(seed)
   known = deduction.deduce(story.names.size, story.statements)
@@ -59,5 +48,5 @@ test "a larger story's rows are in a certain order, and no fewer would do" (seed
     every i in 1..row.size { known.is_no_later(end_of(row[i - 1]), start_of(row[i])) }
   }
 
-  expect rows.size == largest_crowd(known, episodes)
+  expect rows.size == known.largest_crowd(episodes)
 }

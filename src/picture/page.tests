@@ -1,10 +1,13 @@
 // These tests read the finished SVG, and not the layout behind it.
 import random
 import ../chronology
+import ../deduction { deduce, edges_of }
 import ../model { Saying, SmallEpisode }
 import ../relations { Relation, Span }
 import ../samples { story_from }
-import ../story { Edge, Statement, Stop }
+import ../story { Edge, Episode, Statement, Stop, end_of, start_of }
+import ../tales
+import ../wording { edge_called }
 
 fn picture_of(story: Story) -> Text { draw(story, chronology.judge(story)) }
 
@@ -196,3 +199,189 @@ test "a larger story's sharp edges agree with how it really happened" (
 }
 
 fn time_in(spans: [Span], edge: Edge) -> Int { spans[edge.episode].at(edge.side) }
+
+// The rest of these tests read a generated story's picture back, and compare it with the model.
+
+fn lines_starting(svg: Str, opening: Str) -> List<Text> {
+  svg.lines().filter(line => line.starts_with(opening)).map(line => copy line)
+}
+
+// The words of each text element that begins with `opening`.
+fn texts_in(group: Str, opening: Str) -> List<Text> {
+  group.split_text(opening).list()[1..].map(rest => between(rest, ">", "<"))
+}
+
+test "the stops are numbered and captioned in telling order, and don't touch" (
+  seed: u64,
+  is_doubtful: Bool,
+) {
+  story = if is_doubtful { tales.doubtful(seed) } else { tales.possible(seed) }
+  svg = picture_of(story)
+  stops = groups(svg, "stop")
+  expect stops.size == story.telling.size
+
+  var right = 0
+  for position, stop in story.telling {
+    shown = stops[position]
+    expect texts_in(shown, "<text class=\"name\"").join(" ") == story.names[stop.episode]
+    expect texts_in(shown, "<text class=\"note\"").join(" ") == stop.note
+    expect texts_in(shown, "<text class=\"number\"") == ["{position + 1}"]
+
+    (x, radius) = (number(shown, "circle", "cx"), number(shown, "circle", "r"))
+    expect shown.count(" x=\"{x}\"") == shown.count("<text")
+    expect right < x - radius
+    right = x + radius
+  }
+
+  expect right < number(svg, "svg", "width")
+}
+
+test "the words between two stops allow just what the story does" (seed: u64) {
+  story = tales.possible(seed)
+  known = deduce(story.names.size, story.statements)
+  svg = picture_of(story)
+  xs = groups(svg, "stop").map(stop => number(stop, "circle", "cx"))
+  turns = lines_starting(svg, "<text class=\"turn")
+  expect turns.size == xs.size - 1
+  for position in 1..xs.size {
+    [turn] = turns.filter(turn => xs[position - 1] < number(turn, "text", "x") < xs[position])
+      else panic("there's one turn between two stops")
+    wording.check_turn(story, known, position, between(turn, ">", "<"))
+  }
+}
+
+test "each link ends on its stop's bar, at a badge with that stop's number" (seed: u64) {
+  story = tales.possible(seed)
+  svg = picture_of(story)
+  (stops, bars, badges) = (groups(svg, "stop"), groups(svg, "bar"), groups(svg, "badge"))
+  links = lines_starting(svg, "<path class=\"link\"")
+  expect links.size == stops.size and badges.size == stops.size
+  for position, stop in stops {
+    foot = number(stop, "circle", "cy") + number(stop, "circle", "r")
+    expect links[position].contains("\"M{number(stop, "circle", "cx")} {foot}C")
+    [x, y] = between(links[position], "L", "\"").words().filter_map(word => word.to_int())
+      else panic("a link ends at a point")
+
+    reached = bars.filter(bar => {
+      span_of(bar).start < x < span_of(bar).end and number(bar, "rect", "y") == y
+    })
+
+    expect reached.map(bar => name_in(bar)) == [story.names[story.telling[position].episode]]
+
+    touched = badges.filter(badge => {
+      radius = number(badge, "circle", "r")
+      (number(badge, "circle", "cx") - x).abs() < 2 * radius
+        and (number(badge, "circle", "cy") - y).abs() < radius
+    })
+
+    expect touched.map(badge => (number(badge, "text", "x"), texts_in(badge, "<text")))
+      == [(x, ["{position + 1}"])]
+  }
+}
+
+test "bars at one height certainly follow each other, at as few heights as that allows" (
+  seed: u64,
+) {
+  story = tales.possible(seed)
+  known = deduce(story.names.size, story.statements)
+  svg = picture_of(story)
+  bars = groups(svg, "bar")
+  spans = bars.map(bar => span_of(bar))
+  ys = bars.map(bar => number(bar, "rect", "y"))
+  expect bars.map(bar => name_in(bar)) == story.names and story.allows(spans)
+  for a, bar in bars {
+    height = number(bar, "rect", "height")
+    expect 0
+      < spans[a].start
+      < number(bar, "text", "x")
+      < spans[a].end
+      < number(svg, "svg", "width")
+    expect ys[a] < number(bar, "text", "y") < ys[a] + height < number(svg, "svg", "height")
+    for b in 0..bars.size {
+      if a == b or (ys[a] - ys[b]).abs() > height or spans[b].start < spans[a].start { continue }
+      expect ys[a] == ys[b] and known.is_no_later(end_of(a), start_of(b))
+    }
+  }
+
+  episodes: List<Episode> = List.filled_by(bars.size, episode => episode)
+  expect Set.of(ys).size == known.largest_crowd(episodes)
+}
+
+test "a settled edge has a cap on it, and any other fades" (seed: u64) {
+  story = tales.possible(seed)
+  known = deduce(story.names.size, story.statements)
+  svg = picture_of(story)
+  bars = groups(svg, "bar")
+  edges = edges_of(story.names.size)
+  for edge in edges {
+    bar = bars[edge.episode]
+    is_settled = edges.all(other => known.is_settled(edge, other))
+    cap = "rect class=\"firm {edge.side.name}\""
+    expect bar.contains(cap) == is_settled
+    if is_settled {
+      left = number(bar, cap, "x")
+      covered = Span { start: left, end: left + number(bar, cap, "width") }
+      expect covered.at(edge.side) == span_of(bar).at(edge.side)
+      expect number(bar, cap, "y") == number(bar, "rect", "y")
+    }
+
+    fill = "id=\"{between(bar, "fill=\"url(#", ")")}\""
+    expect bar.contains(fill) and svg.count(fill) == 1
+    offset = if edge.side is :start { "0.00000" } else { "1.00000" }
+    expect number(bar, "stop offset=\"{offset}\"", "stop-opacity") == Int(is_settled)
+  }
+}
+
+test "dotted lines join all the edges that must coincide, and no others" (seed: u64) {
+  story = tales.possible(seed)
+  known = deduce(story.names.size, story.statements)
+  svg = picture_of(story)
+  bars = groups(svg, "bar")
+  spans = bars.map(bar => span_of(bar))
+  edges = edges_of(story.names.size)
+  ties = lines_starting(svg.cut_text("As it happened").0, "<line class=\"tie\"")
+  joined = ties.map(tie => {
+    expect number(tie, "line", "x1") == number(tie, "line", "x2")
+    edges.filter(edge => {
+      top = number(bars[edge.episode], "rect", "y")
+      time_in(spans, edge) == number(tie, "line", "x1")
+        and number(tie, "line", "y1") < top
+        and top + number(bars[edge.episode], "rect", "height") < number(tie, "line", "y2")
+    })
+  })
+
+  expect joined.all(group => group.size > 1)
+  for index, a in edges {
+    for b in edges[..index] {
+      expect joined.count(group => group.has(a) and group.has(b)) == Int(known.must_coincide(a, b))
+    }
+  }
+}
+
+// Returns the two edges, and whether the first is allowed before the second, with it, and after it.
+fn read_question(story: Story, question: Str) -> (Edge, Edge, (Bool, Bool, Bool)) {
+  may_follow = question.contains(" or after ")
+  choices = if may_follow { " before, when or after " } else { " before or when " }
+  (a, some(b)) = question.trim_suffix("?").cut_text(choices) else panic("it offers choices")
+  (edge_called(story, a), edge_called(story, b), (true, true, may_follow))
+}
+
+test "each question offers just the answers that fit, and all that's open is counted" (seed: u64) {
+  story = tales.possible(seed)
+  known = deduce(story.names.size, story.statements)
+  svg = picture_of(story)
+  asked = questions_in(svg).join(" ").split('?').filter(question => not question.is_empty())
+  for question in asked {
+    (a, b, offered) = read_question(story, question.trim())
+    expect offered == known.orders(a, b)
+  }
+
+  // Edges that must coincide are counted as one.
+  edges = edges_of(story.names.size)
+  moments = edges.filter(a => edges.first_where(b => known.must_coincide(a, b)) == a)
+  open = moments.sum(a => moments.count(b => not known.is_settled(a, b))) / 2
+  expect asked.size == min(open, 8)
+    and Set.of(asked.map(question => copy question.trim())).size == asked.size
+  expect svg.contains("the only order that fits") == (open == 0)
+  expect svg.contains(">8 of the {open} orders") == (open > 8)
+}
