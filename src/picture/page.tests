@@ -1,4 +1,5 @@
 // These tests read the finished SVG, and not the layout behind it.
+import math { tau }
 import random
 import ../chronology
 import ../deduction { deduce, edges_of }
@@ -7,7 +8,7 @@ import ../relations { Relation, Span }
 import ../samples { story_from }
 import ../story { Edge, Episode, Statement, Stop, end_of, start_of }
 import ../tales
-import ../wording { edge_called }
+import ../wording { ShownCircle, ShownStep, edge_called }
 
 fn picture_of(story: Story) -> Text { draw(story, chronology.judge(story)) }
 
@@ -384,4 +385,76 @@ test "each question offers just the answers that fit, and all that's open is cou
     and Set.of(asked.map(question => copy question.trim())).size == asked.size
   expect svg.contains("the only order that fits") == (open == 0)
   expect svg.contains(">8 of the {open} orders") == (open > 8)
+}
+
+// The part of the picture that follows the top of each circle's box.
+fn conflict_boxes(svg: Str) -> List<Text> {
+  svg.split_text("<rect class=\"conflict\"").list()[1..].map(box => copy box)
+}
+
+fn read_circle(story: Story, box: Str) -> ShownCircle {
+  edges = groups(box, "edge").map(edge => edge_called(story, texts_in(edge, "<text").join(" ")))
+  steps = groups(box, "step").map(step => texts_in(step, "<text"))
+  expect steps.size == edges.size
+  ShownCircle {
+    heading: texts_in(box, "<text class=\"heading")[0].replace("&#39;", "'"),
+    statements: groups(box, "statement").map(group => {
+      texts = texts_in(group, "<text")
+      (texts[0], texts[1..].join(" "))
+    }),
+    steps: List.filled_by(steps.size, i => ShownStep {
+      from: edges[i],
+      words: steps[i][0],
+      to: edges[(i + 1) % edges.size],
+      source: steps[i][1],
+    }),
+  }
+}
+
+test "the rings are real conflicts, and each step says what its line does" (seed: u64) {
+  story = tales.doubtful(seed)
+  svg = picture_of(story)
+  circles = conflict_boxes(svg).map(box => read_circle(story, box))
+  wording.check_conflicts(story, circles)
+  expect groups(svg, "bar").size == if circles.is_empty() { story.names.size } else { 0 }
+
+  involved = circles.flat_map(circle => circle.steps.map(step => step.from.episode))
+  for position, stop in groups(svg, "stop") {
+    is_dimmed = stop.starts_with("<g class=\"stop bystander\"")
+    expect is_dimmed == not (circles.is_empty() or involved.has(story.telling[position].episode))
+  }
+}
+
+// How far a point is from the top of the box's ring, clockwise, in radians.
+fn bearing(box: Str, x: Int, y: Int) -> F64 {
+  ring = "rect class=\"ring\""
+  across = x - number(box, ring, "x") - number(box, ring, "width") / 2
+  up = number(box, ring, "y") + number(box, ring, "height") / 2 - y
+  angle = F64(across).atan2(F64(up))
+  if angle < 0.0 { angle + tau } else { angle }
+}
+
+// `read_circle` goes by the order in the file, so this checks that the eye finds the same one.
+test "on a ring, each step lies between its two edges, and points to the second" (seed: u64) {
+  for box in conflict_boxes(picture_of(tales.doubtful(seed))) {
+    var bearings = List<F64>()
+    steps = groups(box, "step")
+    for index, edge in groups(box, "edge") {
+      bearings.push(bearing(box, number(edge, "circle", "cx"), number(edge, "circle", "cy")))
+
+      step = steps[index]
+      [x, y] = between(step, "translate(", ")").words().filter_map(word => word.to_int())
+        else panic("an arrowhead is moved to a point")
+      bearings.push(bearing(box, x, y))
+      expect (number(step, "text", "x") - x).abs() < 50
+        and (number(step, "text", "y") - y).abs() < 50
+
+      // Before it's rotated, an arrowhead points right, which is clockwise at the ring's top.
+      expect step.contains("d=\"M7 0L-6 -6V6z\"")
+      degrees = between(step, "rotate(", ")").to_float() else panic("it's a number")
+      expect (degrees.to_radians() - bearing(box, x, y)).cos() > 0.0
+    }
+
+    expect every i in 1..bearings.size { bearings[i - 1] < bearings[i] }
+  }
 }
