@@ -1,3 +1,7 @@
+import random { Rng }
+import ./relations { Comparison, Side }
+import ./tales
+
 fn relation_in(statement: Str) -> Relation {
   [only] = parse("- a\n- b\n{statement}").statements else panic("there's one statement")
   expect only.subject == 0 and only.object == 1 and only.line_number == 3
@@ -93,4 +97,108 @@ test "a line is read or refused, and never skipped" {
 
 test "no text makes the parser panic" (name: Text, line: Text) {
   _ = parse("- {name}\n{name} before {line}\n{line}") catch _ {}
+}
+
+// The ways to say each relation, from README.md's table and not from phrases.stet.
+fn wordings(a: Str, relation: Relation, b: Str) -> List<Text> {
+  match relation {
+    :before => ["{a} before {b}", "{a} is before {b}", "{a} happens before {b}"]
+    :after => ["{a} after {b}", "{a} is after {b}", "{a} happens after {b}"]
+    :during => ["{a} during {b}", "{a} is during {b}", "{a} happens during {b}"]
+    :within => ["{a} within {b}", "{a} is within {b}", "{a} happens within {b}"]
+    :meets => ["{a} meets {b}"]
+    :contains => ["{a} contains {b}"]
+    :overlaps => ["{a} overlaps {b}", "{a} overlaps with {b}"]
+    :coincides => ["{a} coincides with {b}"]
+    :edge_during(side) => verbs_for(side).map(verb => "{a} {verb} during {b}")
+    :edges(left, comparison, right) => {
+      openings = verbs_for(left).map(verb => "{a} {verb} {words_for(comparison)} {b}")
+      full = openings.flat_map(opening => verbs_for(right).map(verb => "{opening} {verb}"))
+      if relation is :edges(:start, :same, :start) { full + openings } else { full }
+    }
+  }
+}
+
+fn verbs_for(side: Side) -> List<Text> {
+  if side is :start { ["starts", "begins"] } else { ["ends"] }
+}
+
+table words_for(comparison: Comparison) -> Str {
+  :earlier    => "before"
+  :no_later   => "no later than"
+  :same       => "when"
+  :no_earlier => "no earlier than"
+  :later      => "after"
+}
+
+test "every wording in the README gives its relation, and there are no others" {
+  var count = 0
+  for relation in tales.every_relation {
+    for statement in wordings("a", relation, "b") {
+      expect relation_in(statement) == relation
+      count += 1
+    }
+  }
+
+  expect count == phrases.all.size
+}
+
+fn pick(edit rng: Rng, choices: [Text]) -> Text { copy choices[rng.below(choices.size)] }
+
+test "a written story reads back whole, however its lines are mixed and spaced" (seed: u64) {
+  story = tales.doubtful(seed)
+  var rng = random.new(~seed), lines = List<Text>(), told = 0, statements = List<Statement>()
+  while told < story.telling.size or statements.size < story.statements.size {
+    if rng.chance(0.2) {
+      lines.push(pick(edit rng, ["", " \t", "# wake before wake", "  #- the storm"]))
+    } else if rng.chance(0.3) and story.telling.get(told) is some(stop) {
+      dash = pick(edit rng, ["-", "- ", " -\t"])
+      colon = if stop.note.is_empty() { "" } else { ": " }
+      lines.push("{dash}{story.names[stop.episode]}{colon}{stop.note}")
+      told += 1
+    } else if story.statements.get(statements.size) is some(statement) {
+      (a, b) = (story.names[statement.subject], story.names[statement.object])
+      var text = pick(edit rng, wordings(a, statement.relation, b)) + pick(edit rng, ["", "."])
+      if rng.chance(0.3) { text = text.upper_ascii() }
+      lines.push(text.replace(" ", pick(edit rng, [" ", "  ", "\t", "\u{a0}"])))
+      statements.push(Statement { ..statement, line_number: lines.size, text })
+    }
+  }
+
+  expect parse(lines.join(pick(edit rng, ["\n", "\r\n"]))) == Story { ..story, statements }
+}
+
+type Name = List<Word> where 1 <= it.size <= 2
+
+fn spelled(words: [Word]) -> Text { words.map(word => word.name).join(" ") }
+
+test "with names that are made of phrases' words, a line is read just if it has one reading" (
+  extra: List<Name>,
+  subject: Name,
+  object: Name,
+) {
+  names = Set.of(([subject, object] + extra.first_items(6)).map(name => spelled(name))).keys()
+  var readings = Map<Text, List<(Int, Relation, Int)>>()
+  for a, first in names {
+    for b, second in names {
+      for relation in tales.every_relation {
+        for line in wordings(first, relation, second) {
+          readings.get_or_insert(line, []).push((a, relation, b))
+        }
+      }
+    }
+  }
+
+  episodes = names.map(name => "- {name}\n").join("")
+  for relation in tales.every_relation {
+    for line in wordings(spelled(subject), relation, spelled(object)) {
+      if readings.get(line) is some([only]) {
+        statements = parse(episodes + line).statements
+        expect statements.map(read => (Int(read.subject), read.relation, Int(read.object)))
+          == [only]
+      } else {
+        expect mistakes_in(episodes + line) == [(names.size + 1, :ambiguous)]
+      }
+    }
+  }
 }

@@ -42,7 +42,7 @@ fn all_relations() -> List<Relation> {
   all
 }
 
-const every_relation: List<Relation> = all_relations()
+pub const every_relation: List<Relation> = all_relations()
 
 // Every statement is true of one hidden timing.
 pub fn possible(seed: u64) -> Story { with_lies(seed, 0) }
