@@ -19,6 +19,7 @@
 - Every episode takes some time: it starts before it ends.
 - The telling order is never evidence of what happened first. It only breaks ties in where soft edges are drawn.
 - A line that begins with a dash is always an episode, even if its words read like a statement. A name can't begin with `#` or `-`, and a comment takes a whole line.
+- A line ends with LF or CR LF. One with any other line break among its words (a lone CR, a vertical tab, a form feed, U+0085, U+2028 or U+2029) is refused, even if it's a comment.
 - A statement may come above the episodes that it names. A name may contain a phrase's words, unless a statement then has two readings.
 - `A ends when B` and the like are refused, since they don't say which edge of B is meant.
 - A story needs at least one episode, and has at most one title.

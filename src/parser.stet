@@ -5,6 +5,7 @@ import ./relations { Relation }
 import ./story { Episode, Statement, Stop, Story }
 
 pub type Problem =
+  | unusual_line_break
   | second_title
   | unnamed_episode
   | reserved_name(Text)
@@ -15,6 +16,8 @@ pub type Problem =
 
 pub fn Problem.message(self) -> Text {
   match self {
+    :unusual_line_break =>
+      "this has an unusual line break in it, so use a plain new line or a space"
     :second_title => "the story already has a title"
     :unnamed_episode => "this episode has no name"
     :reserved_name(name) => "a name can't begin with # or -, as \"{name}\" does"
@@ -43,6 +46,11 @@ pub fn parse(text: Str) -> Story {
   var statement_lines = List<(Int, Text)>()
   for index, raw_line in text.trim_prefix("\u{feff}").lines() {
     (line_number, line) = (index + 1, unicode.words(raw_line).join(" "))
+    if has_unusual_break(raw_line) {
+      draft.mistakes.push(Mistake { line_number, problem: :unusual_line_break })
+      continue
+    }
+
     if line.is_empty() or line.starts_with("#") { continue }
 
     (heading, rest) = cut_at_colon(line)
@@ -67,6 +75,14 @@ pub fn parse(text: Str) -> Story {
 
   if draft.story.names.is_empty() { fail Unreadable.no_episodes }
   draft.story
+}
+
+// Some editors show these as the end of a line and some don't, so what follows one may have been
+// meant as a line of its own.
+fn has_unusual_break(line: Str) -> Bool {
+  unicode.trim(line).char_list().any(c => {
+    c is '\r' | '\u{b}' | '\u{c}' | '\u{85}' | '\u{2028}' | '\u{2029}'
+  })
 }
 
 // Only a colon that ends a word counts, so that "the 10:30 train" can be a name.

@@ -95,6 +95,15 @@ test "a line is read or refused, and never skipped" {
   }
 }
 
+test "an unusual line break can't hide a line in a comment, a note or a name" {
+  line_break = each("\r", "\u{b}", "\u{c}", "\u{85}", "\u{2028}", "\u{2029}")
+  above = each("# why", "- c: in the rain", "- c", "title: Tide")
+  expect mistakes_in("- a\n- b\n{above}{line_break}a before b") == [(3, :unusual_line_break)]
+
+  // At either end of a line, it hides nothing.
+  expect parse("- a\n- b\n{line_break}a before b{line_break}\r\n").statements.size == 1
+}
+
 test "no text makes the parser panic" (name: Text, line: Text) {
   _ = parse("- {name}\n{name} before {line}\n{line}") catch _ {}
 }
