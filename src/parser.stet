@@ -42,8 +42,8 @@ type Draft {
 pub fn parse(text: Str) -> Story {
   var draft = Draft { story: Story { title: none, names: [], telling: [], statements: [] } }
 
-  // Statements are read last, since one may name an episode that's listed below it.
-  var statement_lines = List<(Int, Text)>()
+  // Episodes are read first, since a statement may name one that's listed below it.
+  var other_lines = List<(Int, Text)>()
   for index, raw_line in text.trim_prefix("\u{feff}").lines() {
     (line_number, line) = (index + 1, unicode.words(raw_line).join(" "))
     if has_unusual_break(raw_line) {
@@ -53,18 +53,15 @@ pub fn parse(text: Str) -> Story {
 
     if line.is_empty() or line.starts_with("#") { continue }
 
-    (heading, rest) = cut_at_colon(line)
     if line.strip_prefix("-") is some(entry) {
       draft.add_stop(entry) catch problem { draft.mistakes.push(Mistake { line_number, problem }) }
-    } else if heading.equals_no_case_ascii("title") and rest is some(title) {
-      draft.set_title(title) catch problem { draft.mistakes.push(Mistake { line_number, problem }) }
     } else {
-      statement_lines.push((line_number, line))
+      other_lines.push((line_number, line))
     }
   }
 
-  for (line_number, line) in statement_lines {
-    draft.add_statement(line_number, line) catch problem {
+  for (line_number, line) in other_lines {
+    draft.add_title_or_statement(line_number, line) catch problem {
       draft.mistakes.push(Mistake { line_number, problem })
     }
   }
@@ -95,6 +92,17 @@ fn cut_at_colon(text: Str) -> (Str, Str?) {
 // Words match whatever their case, and with or without a full stop.
 fn keys_of(text: Str) -> List<Text> {
   text.words().map(word => unicode.name_key(word.trim_suffix(".")))
+}
+
+fn Draft.add_title_or_statement(edit self, line_number: Int, line: Str) {
+  (heading, rest) = cut_at_colon(line)
+  if heading.equals_no_case_ascii("title") and rest is some(title) {
+    // An episode could be named "title:".
+    if not @readings(keys_of(line)).is_empty() { fail Problem.ambiguous }
+    @set_title(title)
+  } else {
+    @add_statement(line_number, line)
+  }
 }
 
 fn Draft.set_title(edit self, title: Str) {

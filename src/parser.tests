@@ -57,6 +57,11 @@ test "a statement with two readings is refused" {
   expect mistakes_in("- a\n- a starts\n- b\na starts during b") == [(4, :ambiguous)]
 }
 
+test "a statement isn't mistaken for the title" {
+  expect mistakes_in("title: before b\n- title::\n- b") == [(1, :ambiguous)]
+  expect parse("title: a before b\n- a\n- b").title == "a before b"
+}
+
 test "every mistake is reported, in order" {
   text = """
     a before The Flood.
