@@ -16,11 +16,16 @@ pub type Chronology {
 
 pub type Verdict = possible(Chronology) | impossible(List<Circle>)
 
-pub fn judge(story: Story) -> Verdict {
-  claim if result is :possible(chronology) { chronology.precedence.story == story }
-  claim if result is :impossible(found) {
-    found.size > 0 and every circle in found { circles.is_impossible(story, circle.steps) }
+pub spec fn Verdict.is_about(self, story: Story) -> Bool {
+  match self {
+    :possible(chronology) => chronology.precedence.story == story
+    :impossible(found) => found.size > 0
+      and every circle in found { circles.is_impossible(story, circle.steps) }
   }
+}
+
+pub fn judge(story: Story) -> Verdict {
+  claim result.is_about(story)
 
   conflicts = circles.find(story)
   if not conflicts.is_empty() { return :impossible(conflicts) }

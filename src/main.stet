@@ -46,6 +46,8 @@ fn would_overwrite_story(options: Options) -> Bool {
 }
 
 fn present(story: Story, verdict: Verdict, svg: cli.FileOrDash?) {
+  proved require verdict.is_about(story)
+
   if svg is some(target) {
     picture = page.draw(story, verdict)
     io.save_or_print(target.path(), add => add(picture))

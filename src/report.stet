@@ -6,6 +6,8 @@ import ./precedence { Order }
 import ./story { Story }
 
 pub fn write(story: Story, verdict: Verdict) -> Text {
+  proved require verdict.is_about(story)
+
   var sections = List<List<Text>>()
   if story.title is some(title) { sections.push([title]) }
   sections.push(telling_order(story, verdict))

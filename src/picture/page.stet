@@ -14,6 +14,8 @@ const style: Html = embed "style.html"
 const min_width = 1000
 
 pub fn draw(story: Story, verdict: Verdict) -> Text {
+  proved require verdict.is_about(story)
+
   var width = max(min_width, readers_line.min_width(story))
   if verdict is :possible(chronology) { width = max(width, layout.min_width(chronology)) }
 

@@ -12,19 +12,28 @@ const line_height = 15
 
 pub fn min_width(story: Story) -> Int { 2 * margin + min_pitch * story.telling.size }
 
-// The middle of a stop, when `count` of them share a picture's width.
-pub fn stop_x(position: Size, count: Size, width: Int) -> Int {
-  require position < count
+// The middle of each stop.
+pub fn stop_xs(story: Story, width: Int) -> List<Int> {
+  proved require width >= min_width(story)
 
-  margin + (width - 2 * margin) * (2 * position + 1) / (2 * count)
-}
+  // The stops run from left to right in telling order, inside the margins, and no two touch.
+  claim result.size == story.telling.size
+  claim every x in result { margin + radius <= x <= width - margin - radius }
+  claim every second in 0..result.size {
+    every first in 0..second { result[first] + 2 * radius < result[second] }
+  }
 
-pub proof fn stops_keep_their_order(first: Size, second: Size, count: Size, width: Int) {
-  require first < second < count, width >= 2 * margin + min_pitch * count
-  claim stop_x(first, count, width) + 2 * radius < stop_x(second, count, width)
+  count = story.telling.size
+  List.filled_by(
+    count,
+    position => margin + (width - 2 * margin) * (2 * position + 1) / (2 * count),
+  )
 }
 
 pub fn draw(story: Story, verdict: Verdict, top: Int, width: Int) -> Panel {
+  proved require width >= min_width(story)
+
+  xs = stop_xs(story, width)
   count = story.telling.size
   captions = story.telling.map(stop => caption_of(story, stop, (width - 2 * margin) / count - 8))
   tallest = captions.map(caption => caption.size).max() else panic("a story has an episode")
@@ -37,13 +46,12 @@ pub fn draw(story: Story, verdict: Verdict, top: Int, width: Int) -> Panel {
 
     """)
   for position, stop in story.telling {
-    shapes =
-      draw_stop(position, stop.episode, captions[position], stop_x(position, count, width), y)
+    shapes = draw_stop(position, stop.episode, captions[position], xs[position], y)
     class = if is_bystander(verdict, stop.episode) { "stop bystander" } else { "stop" }
     drawing.add("<g class=\"{class}\">{shapes}</g>\n")
   }
 
-  if verdict is :possible(chronology) { drawing.add(draw_turns(chronology, y, width)) }
+  if verdict is :possible(chronology) { drawing.add(draw_turns(chronology, xs, y)) }
 
   Panel { drawing, bottom: y + radius }
 }
@@ -74,11 +82,10 @@ fn draw_stop(position: Size, episode: Episode, caption: [(Style, Text)], x: Int,
   "{lines}{disc}{number}"
 }
 
-fn draw_turns(chronology: Chronology, y: Int, width: Int) -> Html {
-  count = chronology.precedence.story.telling.size
+fn draw_turns(chronology: Chronology, xs: [Int], y: Int) -> Html {
   var drawing: Html = ""
-  for position in 1..count {
-    x = (stop_x(position - 1, count, width) + stop_x(position, count, width)) / 2
+  for position in 1..xs.size {
+    x = (xs[position - 1] + xs[position]) / 2
     turn = chronology.turn_at(position)
     drawing.add(
       "<text class=\"turn {turn}\" x=\"{x}\" y=\"{y - 6}\">{report.turn_words(turn)}</text>\n"

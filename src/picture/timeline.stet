@@ -13,9 +13,10 @@ const row_pitch = 54
 
 // `top` is where the reader's line ends.
 pub fn draw(chronology: Chronology, top: Int, width: Int) -> Panel {
+  proved require width >= readers_line.min_width(chronology.precedence.story)
+
   telling = chronology.precedence.story.telling
-  stop_xs =
-    List.filled_by(telling.size, position => readers_line.stop_x(position, telling.size, width))
+  stop_xs = readers_line.stop_xs(chronology.precedence.story, width)
   plan = layout.arrange(chronology, width, stop_xs)
 
   // A wider picture needs a taller fan of links, or they'd cross at too flat an angle to follow.
