@@ -3,10 +3,34 @@
 import graph
 import ./chronology { Chronology }
 import ./relations { Span }
-import ./story { Edge, Episode, end_of, start_of, time_of }
+import ./story { Edge, Episode, Story, end_of, start_of, time_of }
+
+// Whether `first` is over by the time that `second` starts, however the story happened.
+pub spec fn always_precedes(story: Story, first: Episode, second: Episode) -> Bool {
+  every spans: List<Span> {
+    if story.allows(spans) {
+      time_of(end_of(first), spans) <= time_of(start_of(second), spans)
+    }
+  }
+}
+
+spec fn is_sequence(story: Story, row: [Episode]) -> Bool {
+  every j in 0..row.size {
+    every i in 0..j { always_precedes(story, row[i], row[j]) }
+  }
+}
+
+// Every episode has a row, and any two in one row are certainly in that order.
+pub spec fn is_packing(story: Story, rows: [List<Episode>]) -> Bool {
+  (every row in rows { is_sequence(story, row) }) and every episode in 0..story.names.size {
+    any row in rows { row.has(episode) }
+  }
+}
 
 // Returns as few rows as that allows, each with its episodes from left to right.
 pub fn pack(chronology: Chronology) -> List<List<Episode>> {
+  claim is_packing(chronology.precedence.story, result)
+
   spans = chronology.spans
   episodes: List<Episode> = List.filled_by(spans.size, episode => episode)
   by_start = episodes.sorted_by(episode => spans[episode].start)
@@ -28,28 +52,40 @@ pub fn pack(chronology: Chronology) -> List<List<Episode>> {
 
   var rows = List<List<Episode>>()
   for leftmost in by_start {
-    if partners[start_of(leftmost).index()] is none { rows.push(row_from(leftmost, partners)) }
+    if partners[start_of(leftmost).index()] is none {
+      rows.push(row_from(chronology, leftmost, partners))
+    }
   }
 
   // Links come down from the reader's line, so long bars go underneath, where they hide none.
   rows.sort_by(row => row.map(episode => spans[episode].end - spans[episode].start).max() else 0)
+  if rows.flat_map(row => row).sorted() != episodes {
+    panic("a matching puts each episode in one row")
+  }
+
   rows
 }
 
 fn is_over_by(chronology: Chronology, first: Episode, second: Episode) -> Bool {
-  claim every spans: List<Span> {
-    if result and chronology.precedence.story.allows(spans) {
-      time_of(end_of(first), spans) <= time_of(start_of(second), spans)
-    }
-  }
+  claim if result { always_precedes(chronology.precedence.story, first, second) }
 
   chronology.precedence.order(end_of(first), start_of(second)) is :earlier | :same | :no_later
 }
 
-fn row_from(leftmost: Episode, partners: [u32?]) -> List<Episode> {
+// The library doesn't claim that a matching keeps to the pairs it was given, so each is checked.
+fn row_from(chronology: Chronology, leftmost: Episode, partners: [u32?]) -> List<Episode> {
+  claim is_sequence(chronology.precedence.story, result)
+
   var row: List<Episode> = [leftmost]
-  while partners[end_of(row[row.size - 1]).index()] is some(next) {
-    row.push(Edge.at_index(next).episode)
+  while partners[end_of(row[row.size - 1]).index()] is some(partner) {
+    invariant row.size > 0 and is_sequence(chronology.precedence.story, row)
+
+    next = Edge.at_index(partner).episode
+    if not is_over_by(chronology, row[row.size - 1], next) {
+      panic("a matching keeps to the pairs")
+    }
+
+    row.push(next)
   }
 
   row

@@ -27,6 +27,7 @@ pub fn min_width(chronology: Chronology) -> Int {
 pub fn arrange(chronology: Chronology, width: Int, stop_xs: [Int]) -> Layout {
   // The bars, measured in pixels, satisfy every statement.
   claim chronology.precedence.story.allows(result.bars)
+  claim rows.is_packing(chronology.precedence.story, result.rows)
 
   xs = spread(tightest_xs(chronology), width)
   bars = chronology.spans.map(span => Span { start: xs[span.start], end: xs[span.end] })

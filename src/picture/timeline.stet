@@ -3,7 +3,8 @@ import markup
 import ../chronology { Chronology }
 import ../precedence { Precedence }
 import ../relations { Side, Span }
-import ../story { Episode, end_of, start_of }
+import ../rows { always_precedes, is_packing }
+import ../story { Episode, Story, end_of, start_of }
 import ./canvas { Panel, margin }
 import ./layout { Layout }
 import ./readers_line
@@ -21,10 +22,7 @@ pub fn draw(chronology: Chronology, top: Int, width: Int) -> Panel {
 
   // A wider picture needs a taller fan of links, or they'd cross at too flat an angle to follow.
   fan_bottom = top + min(width / 7, 400)
-  var ys = List.filled(plan.bars.size, 0)
-  for index, row in plan.rows {
-    for episode in row { ys[episode] = fan_bottom + 12 + index * row_pitch }
-  }
+  ys = bar_tops(chronology.precedence.story, plan, fan_bottom + 12)
 
   var links = List<Html>(), badges = List<Html>()
   for position, stop in telling {
@@ -40,6 +38,29 @@ pub fn draw(chronology: Chronology, top: Int, width: Int) -> Panel {
   )
   axis = draw_axis(fan_bottom + 12 + plan.rows.size * row_pitch, width)
   Panel { drawing: "{links}{ties}{bars}{badges}{axis.drawing}", bottom: axis.bottom }
+}
+
+spec fn are_level(a: Int, b: Int) -> Bool { a - bar_height <= b <= a + bar_height }
+
+// The top of each episode's bar.
+fn bar_tops(story: Story, plan: Layout, top: Int) -> List<Int> {
+  proved require story.allows(plan.bars), is_packing(story, plan.rows)
+  claim result.size == story.names.size
+
+  // Two bars share any height only if one certainly follows the other, and then neither is covered.
+  claim every a in 0..result.size {
+    every b in 0..a {
+      if are_level(result[a], result[b]) {
+        (always_precedes(story, a, b) or always_precedes(story, b, a))
+          and (plan.bars[a].end <= plan.bars[b].start or plan.bars[b].end <= plan.bars[a].start)
+      }
+    }
+  }
+
+  List.filled_by(plan.bars.size, episode => {
+    index = plan.rows.find_where(row => row.has(episode)) else panic("every episode has a row")
+    top + index * row_pitch
+  })
 }
 
 // Curves across as far down as `bend`, and then drops straight to the bar.
