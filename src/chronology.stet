@@ -1,6 +1,6 @@
 // Puts a story's beginnings and endings in one order that fits all of its statements.
 import ./circles { Circle }
-import ./precedence { Order, Precedence }
+import ./precedence { Order, Precedence, has_timing, is_exact, is_small_timing }
 import ./relations { Span }
 import ./story { Edge, Story, end_of, start_of }
 
@@ -12,7 +12,7 @@ pub type Chronology {
   pub readonly instants: List<Instant>,
   pub readonly spans: List<Span>,  // For each episode, the indexes of its two instants.
 }
-  claim @precedence.story.allows(@spans)
+  claim @precedence.story.allows(@spans) and has_timing(@precedence.story)
 
 pub type Verdict = possible(Chronology) | impossible(List<Circle>)
 
@@ -34,6 +34,7 @@ pub fn judge(story: Story) -> Verdict {
   instants = ordered_instants(precedence)
   spans = spans_in(instants, story)
   if not story.allows(spans) { panic("without a circle, the order fits every statement") }
+  prove is_small_timing(story, spans)
   :possible(Chronology { precedence, instants, spans })
 }
 
@@ -74,12 +75,20 @@ fn spans_in(instants: [Instant], story: Story) -> List<Span> {
 
 // What's known of the order of the instants at two indexes.
 pub fn Chronology.order(self, a: Size, b: Size) -> Order {
+  claim is_exact(@precedence.story, @instants[a][0], @instants[b][0], result)
+
   @precedence.order(@instants[a][0], @instants[b][0])
 }
 
 // How the start of the episode at a position in the telling lies against that of the one before.
 pub fn Chronology.turn_at(self, position: Size) -> Order {
   require position > 0
+  claim is_exact(
+    @precedence.story,
+    start_of(@precedence.story.telling[position].episode),
+    start_of(@precedence.story.telling[position - 1].episode),
+    result,
+  )
 
   telling = @precedence.story.telling
   @precedence.order(start_of(telling[position].episode), start_of(telling[position - 1].episode))

@@ -1,4 +1,6 @@
 // What a story's statements settle about the order of each two edges, and what they leave open.
+part proofs/precedence
+
 import bitset { BitSet }
 import ./relations { Span }
 import ./story { Edge, Link, Story, end_of, keeps, start_of, time_of }
@@ -24,10 +26,45 @@ pub spec fn is_true_of(order: Order, a: Int, b: Int) -> Bool {
   }
 }
 
+spec fn can_be_before(story: Story, a: Edge, b: Edge) -> Bool {
+  any spans: List<Span> {
+    story.allows(spans) and time_of(a, spans) < time_of(b, spans)
+  }
+}
+
+spec fn can_coincide(story: Story, a: Edge, b: Edge) -> Bool {
+  any spans: List<Span> {
+    story.allows(spans) and time_of(a, spans) == time_of(b, spans)
+  }
+}
+
+// Whether the order allows `a` before `b`, with it or after it just if some timing that fits does.
+pub spec fn is_exact(story: Story, a: Edge, b: Edge, order: Order) -> Bool {
+  is_true_of(order, 0, 1) == can_be_before(story, a, b)
+    and is_true_of(order, 0, 0) == can_coincide(story, a, b)
+    and is_true_of(order, 1, 0) == can_be_before(story, b, a)
+}
+
+// Any index into a list is below this, and it leaves the proofs room to move a time later.
+const max_time = 1 << 56
+
+pub spec fn is_small_timing(story: Story, spans: [Span]) -> Bool {
+  story.allows(spans) and every span in spans { 0 <= span.start and span.end <= max_time }
+}
+
+pub spec fn has_timing(story: Story) -> Bool {
+  any spans: List<Span> { is_small_timing(story, spans) }
+}
+
 // The indexes of the edges that can't be before some edge, and of those that must be after it.
 type Followers { no_earlier: BitSet, later: BitSet }
 
-pub type Precedence { pub readonly story: Story, followers: List<Followers> }
+// `links` is kept only so that the claims can say that every one of them was followed.
+pub type Precedence { pub readonly story: Story, links: List<Link>, followers: List<Followers> }
+  claim @story.amounts_to(@links) and @followers.size == 2 * @story.names.size
+  claim every index, followers in @followers {
+    followers.rank(Edge.at_index(index)) > 0 and followers.is_closed(@links)
+  }
   claim every index, followers in @followers { follow(@story, Edge.at_index(index), followers) }
 
 pub fn Precedence.of(take story: Story) -> Precedence {
@@ -35,20 +72,38 @@ pub fn Precedence.of(take story: Story) -> Precedence {
 
   links = story.links()
   var outgoing = List.filled(story.edge_count(), List<Link>())
-  for link in links { outgoing[link.from.index()].push(link) }
+  for done, link in links {
+    invariant outgoing.size == 2 * story.names.size
+    invariant every i in 0..done {
+      index_of(links[i].from) < outgoing.size and outgoing[index_of(links[i].from)].has(links[i])
+    }
+
+    outgoing[link.from.index()].push(link)
+  }
 
   var followers = List<Followers>()
   for index in 0..story.edge_count() {
+    invariant followers.size == index
+    invariant every i, found in followers {
+      found.rank(Edge.at_index(i)) > 0 and found.is_closed(links)
+    }
+
     followers.push(followers_of(story, outgoing, Edge.at_index(index)))
   }
 
-  Precedence { story, followers }
+  Precedence { story, links, followers }
 }
 
 pub fn Precedence.order(self, a: Edge, b: Edge) -> Order {
   // The answer is true of every way that the story could have happened.
   claim every spans: List<Span> {
     if @story.allows(spans) { is_true_of(result, time_of(a, spans), time_of(b, spans)) }
+  }
+
+  // If the story could have happened, whatever the answer leaves open could have too.
+  claim if has_timing(@story) { is_exact(@story, a, b, result) } by {
+    @open_orders_happen(a, b)
+    @open_orders_happen(b, a)
   }
 
   after_a = @followers[a.index()]
@@ -75,6 +130,7 @@ pub spec fn never_moves(story: Story, edge: Edge) -> Bool {
 
 pub fn Precedence.is_firm(self, edge: Edge) -> Bool {
   claim if result { never_moves(@story, edge) }
+  claim if has_timing(@story) and never_moves(@story, edge) { result }
 
   every episode in 0..@story.names.size {
     @order(edge, start_of(episode)).is_settled and @order(edge, end_of(episode)).is_settled
@@ -106,18 +162,36 @@ fn followers_of(story: Story, outgoing: [List<Link>], origin: Edge) -> Followers
   }
 
   claim follow(story, origin, result)
+  claim result.rank(origin) > 0 and every links in outgoing { result.is_closed(links) }
 
   var found = Followers { no_earlier: BitSet.new(), later: BitSet.new() }
   var chains: List<Link> = [Link { from: origin, to: origin, is_strict: false }]
   while chains.pop() is some(chain) {
     invariant every pending in chains { pending.from == origin and implies(story, pending) }
+    invariant is_due(found, chains, origin, 1)
+    invariant every links in outgoing {
+      every link in links {
+        is_due(found, chains, link.to, handed_on(found.rank(link.from), link))
+      }
+    }
 
     index = chain.to.index()
     is_new = found.no_earlier.add(index)
     is_newly_later = chain.is_strict and found.later.add(index)
     if not (is_new or is_newly_later) { continue }
 
-    for link in outgoing[index] {
+    spec waiting = chains
+    for done, link in outgoing[index] {
+      invariant chains.size == waiting.size + done
+      invariant every i in 0..waiting.size { chains[i] == waiting[i] }
+      invariant every i in 0..done {
+        chains[waiting.size + i] == Link {
+          from: origin,
+          to: outgoing[index][i].to,
+          is_strict: chain.is_strict or outgoing[index][i].is_strict,
+        }
+      }
+
       chains.push(Link { from: origin, to: link.to, is_strict: chain.is_strict or link.is_strict })
     }
   }

@@ -90,6 +90,10 @@ fn compare(a: Edge, comparison: Comparison, b: Edge) -> List<Link> {
   }
 }
 
+spec fn Statement.is_about(self, edge: Edge) -> Bool {
+  edge.episode == @subject or edge.episode == @object
+}
+
 pub fn Statement.links(self) -> List<Link> {
   // The links say all that the statement does, and nothing more.
   claim every spans: List<Span> {
@@ -97,6 +101,8 @@ pub fn Statement.links(self) -> List<Link> {
       @holds(spans) == every link in result { keeps(spans, link) }
     }
   }
+
+  claim every link in result { @is_about(link.from) and @is_about(link.to) }
 
   (a_start, a_end) = (start_of(@subject), end_of(@subject))
   (b_start, b_end) = (start_of(@object), end_of(@object))
@@ -121,7 +127,28 @@ pub fn Statement.links(self) -> List<Link> {
   }
 }
 
+pub spec fn Story.names_its_episodes(self) -> Bool {
+  every statement in @statements {
+    statement.subject < @names.size and statement.object < @names.size
+  }
+}
+
+// Whether a timing fits the story just if it keeps these links.
+pub spec fn Story.amounts_to(self, links: [Link]) -> Bool {
+  if @names_its_episodes() {
+    (every link in links {
+      link.from.episode < @names.size and link.to.episode < @names.size
+    })
+      and every spans: List<Span> {
+        if spans.size == @names.size {
+          @allows(spans) == every link in links { keeps(spans, link) }
+        }
+      }
+  }
+}
+
 pub fn Story.links(self) -> List<Link> {
+  claim @amounts_to(result)
   claim every spans: List<Span> {
     if @allows(spans) {
       every link in result { keeps(spans, link) }
@@ -129,6 +156,18 @@ pub fn Story.links(self) -> List<Link> {
   }
 
   var links = List.filled_by(@names.size, episode => duration_link(episode))
-  for statement in @statements { links.append(statement.links()) }
+  for done, statement in @statements {
+    invariant every spans: List<Span> {
+      if spans.size == @names.size
+          and every link in links { keeps(spans, link) }
+          and @names_its_episodes() {
+        (every episode in 0..spans.size { spans[episode].start < spans[episode].end })
+          and every i in 0..done { @statements[i].holds(spans) }
+      }
+    }
+
+    links.append(statement.links())
+  }
+
   links
 }
