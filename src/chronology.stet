@@ -19,8 +19,9 @@ pub type Verdict = possible(Chronology) | impossible(List<Circle>)
 pub spec fn Verdict.is_about(self, story: Story) -> Bool {
   match self {
     :possible(chronology) => chronology.precedence.story == story
-    :impossible(found) => found.size > 0
-      and every circle in found { circles.is_impossible(story, circle.steps) }
+    :impossible(found) => found.size > 0 and every circle in found {
+      circles.is_impossible(story, circle.steps) and circles.has_no_bystander(story, circle)
+    }
   }
 }
 

@@ -1,7 +1,7 @@
 // Finds the circles of statements that make a story impossible.
 import graph
 import ./relations { Span }
-import ./story { Link, Story, duration_link, keeps, time_of }
+import ./story { Link, Story, duration_link, end_of, keeps, start_of, time_of }
 
 // A link, and the index of the statement that it's from. An episode's own duration has none.
 pub data Step { link: Link, statement: Size? }
@@ -9,8 +9,14 @@ pub data Step { link: Link, statement: Size? }
 // Each step leads to the next and the last to the first, so some edge would be before itself.
 pub data Circle { steps: List<Step> }
 
+spec fn Circle.blames(self, index: Size) -> Bool {
+  any step in @steps { step.statement == index }
+}
+
 // The indexes of the circle's statements, in the order that they were written.
 pub fn Circle.statements(self) -> List<Size> {
+  claim every index: Size { result.has(index) == @blames(index) }
+
   Set.of(@steps.filter_map(step => step.statement)).keys().sorted()
 }
 
@@ -18,10 +24,28 @@ pub fn Circle.statements(self) -> List<Size> {
 pub fn find(story: Story) -> List<Circle> {
   // However the episodes are timed, each circle names a statement that's false.
   claim every circle in result { is_impossible(story, circle.steps) }
+  claim every circle in result { has_no_bystander(story, circle) }
+  claim every j in 0..result.size {
+    every i in 0..j { share_nothing(result[i], result[j]) }
+  }
+
+  claim is_possible_without(story, result)
 
   var circles = List<Circle>()
   var remaining: List<Size> = List.filled_by(story.statements.size, index => index)
   while find_among(story, remaining) is some(found) {
+    invariant every index in 0..story.statements.size {
+      remaining.has(index) or any done in circles { done.blames(index) }
+    }
+
+    invariant every done in circles {
+      every index in remaining { not done.blames(index) }
+    }
+
+    invariant every j in 0..circles.size {
+      every i in 0..j { share_nothing(circles[i], circles[j]) }
+    }
+
     circle = without_bystanders(story, found)
     if not is_circle(story, circle.steps) { panic("the search only returns circles") }
     blamed = Set.of(circle.statements())
@@ -34,6 +58,14 @@ pub fn find(story: Story) -> List<Circle> {
 
 // Looks for a circle that uses only these statements.
 fn find_among(story: Story, statements: [Size]) -> Circle? {
+  claim if result is some(circle) {
+    every index: Size {
+      if circle.blames(index) { statements.has(index) }
+    }
+  } else {
+    can_all_hold(story, statements)
+  }
+
   var steps = statements.flat_map(index => {
     story.statements[index].links().map(link => Step { link, statement: index })
   })
@@ -46,9 +78,15 @@ fn find_among(story: Story, statements: [Size]) -> Circle? {
   network = graph.Network.from_edges(story.edge_count(), arrows)
     else panic("statements only name the story's episodes")
   component = network.graph.strongly_connected_components().labels
-  first = try steps.first_where(step => {
+  first = steps.first_where(step => {
     step.link.is_strict and component[step.link.from.index()] == component[step.link.to.index()]
-  })
+  }) else {
+    if not fits(story, statements, timing_from(story, component)) {
+      panic("without a circle, the components' order fits")
+    }
+
+    return none
+  }
 
   costs = List.filled(steps.size, u32(1))
   way_back = network.shortest_path(first.link.to.index(), first.link.from.index(), costs)
@@ -56,11 +94,39 @@ fn find_among(story: Story, statements: [Size]) -> Circle? {
   Circle { steps: [first] + way_back.edges.map(index => steps[index]) }
 }
 
+// A component's number is greater than that of any which it leads to.
+fn timing_from(story: Story, component: [u32]) -> List<Span> {
+  List.filled_by(story.names.size, episode => Span {
+    start: -Int(component[start_of(episode).index()]),
+    end: -Int(component[end_of(episode).index()]),
+  })
+}
+
+fn fits(story: Story, statements: [Size], spans: List<Span>) -> Bool {
+  claim if result { can_all_hold(story, statements) }
+
+  spans.size == story.names.size
+    and spans.all(span => span.start < span.end)
+    and statements.all(index => story.statements[index].holds(spans))
+}
+
 // Shrinks a circle until it needs every one of its statements. The first one found may not, since a
 // statement's other link can cut across it.
 fn without_bystanders(story: Story, take circle: Circle) -> Circle {
-  var blamed = circle.statements()
-  for suspect in copy blamed {
+  claim has_no_bystander(story, result)
+  claim every index: Size {
+    if result.blames(index) { (old circle).blames(index) }
+  }
+
+  suspects = circle.statements()
+  var blamed = suspects
+  for done, suspect in suspects {
+    invariant every index: Size { blamed.has(index) == circle.blames(index) }
+    invariant every index in blamed { suspects.has(index) }
+    invariant every i in 0..done {
+      if circle.blames(suspects[i]) { can_spare(story, circle, suspects[i]) }
+    }
+
     if blamed.has(suspect)
         and find_among(story, blamed.filter(index => index != suspect)) is some(smaller) {
       circle = smaller
@@ -79,15 +145,56 @@ fn Step.is_from(self, story: Story) -> Bool {
   }
 }
 
+spec fn is_timing(story: Story, spans: [Span]) -> Bool {
+  spans.size == story.names.size and every span in spans { span.start < span.end }
+}
+
+spec fn holds_in(spans: [Span], story: Story, index: Size) -> Bool {
+  index < story.statements.size and story.statements[index].holds(spans)
+}
+
 spec fn is_true_in(spans: [Span], story: Story, step: Step) -> Bool {
   index = step.statement else return true
-  index < story.statements.size and story.statements[index].holds(spans)
+  holds_in(spans, story, index)
 }
 
 pub spec fn is_impossible(story: Story, steps: [Step]) -> Bool {
   every spans: List<Span> {
-    if spans.size == story.names.size and every span in spans { span.start < span.end } {
+    if is_timing(story, spans) {
       any step in steps { not is_true_in(spans, story, step) }
+    }
+  }
+}
+
+spec fn can_all_hold(story: Story, statements: [Size]) -> Bool {
+  any spans: List<Span> {
+    is_timing(story, spans) and every index in statements { holds_in(spans, story, index) }
+  }
+}
+
+// Whether the circle's other statements could all be true if this one were dropped.
+spec fn can_spare(story: Story, circle: Circle, spared: Size) -> Bool {
+  any spans: List<Span> {
+    is_timing(story, spans) and every index: Size {
+      if circle.blames(index) and index != spared { holds_in(spans, story, index) }
+    }
+  }
+}
+
+pub spec fn has_no_bystander(story: Story, circle: Circle) -> Bool {
+  every index: Size {
+    if circle.blames(index) { can_spare(story, circle, index) }
+  }
+}
+
+spec fn share_nothing(a: Circle, b: Circle) -> Bool {
+  every index: Size { not (a.blames(index) and b.blames(index)) }
+}
+
+spec fn is_possible_without(story: Story, circles: [Circle]) -> Bool {
+  any spans: List<Span> {
+    is_timing(story, spans) and every index in 0..story.statements.size {
+      holds_in(spans, story, index) or any circle in circles { circle.blames(index) }
     }
   }
 }
