@@ -2,7 +2,7 @@
 import ./circles { Circle }
 import ./precedence { Order, Precedence, has_timing, is_exact, is_small_timing }
 import ./relations { Span }
-import ./story { Edge, Story, end_of, start_of }
+import ./story { Edge, Story, end_of, start_of, time_of }
 
 // Edges that certainly happen together. Edges that only might are in different instants.
 pub type Instant = List<Edge> where it.size > 0
@@ -13,6 +13,15 @@ pub type Chronology {
   pub readonly spans: List<Span>,  // For each episode, the indexes of its two instants.
 }
   claim @precedence.story.allows(@spans) and has_timing(@precedence.story)
+  claim every instant in @instants { always_coincide(@precedence.story, instant) }
+
+spec fn always_coincide(story: Story, edges: [Edge]) -> Bool {
+  every spans: List<Span> {
+    if story.allows(spans) {
+      every edge in edges { time_of(edge, spans) == time_of(edges[0], spans) }
+    }
+  }
+}
 
 pub type Verdict = possible(Chronology) | impossible(List<Circle>)
 
@@ -40,9 +49,13 @@ pub fn judge(story: Story) -> Verdict {
 }
 
 fn ordered_instants(precedence: Precedence) -> List<Instant> {
+  claim every instant in result { always_coincide(precedence.story, instant) }
+
   edges = List.filled_by(precedence.story.edge_count(), index => Edge.at_index(index))
   var groups = List<(Int, Instant)>()
   for edge in edges {
+    invariant every group in groups { always_coincide(precedence.story, group.1) }
+
     together = edges.filter(other => precedence.order(edge, other) is :same)
     if together[0] == edge { groups.push((lateness(precedence, edges, edge), together)) }
   }
