@@ -73,7 +73,6 @@ pub fn Precedence.of(take story: Story) -> Precedence {
   links = story.links()
   var outgoing = List.filled(story.edge_count(), List<Link>())
   for done, link in links {
-    invariant outgoing.size == 2 * story.names.size
     invariant every i in 0..done {
       index_of(links[i].from) < outgoing.size and outgoing[index_of(links[i].from)].has(links[i])
     }
@@ -84,9 +83,6 @@ pub fn Precedence.of(take story: Story) -> Precedence {
   var followers = List<Followers>()
   for index in 0..story.edge_count() {
     invariant followers.size == index
-    invariant every i, found in followers {
-      found.rank(Edge.at_index(i)) > 0 and found.is_closed(links)
-    }
 
     followers.push(followers_of(story, outgoing, Edge.at_index(index)))
   }

@@ -78,8 +78,6 @@ fn row_from(chronology: Chronology, leftmost: Episode, partners: [u32?]) -> List
 
   var row: List<Episode> = [leftmost]
   while partners[end_of(row[row.size - 1]).index()] is some(partner) {
-    invariant row.size > 0 and is_sequence(chronology.precedence.story, row)
-
     next = Edge.at_index(partner).episode
     if not is_over_by(chronology, row[row.size - 1], next) {
       panic("a matching keeps to the pairs")

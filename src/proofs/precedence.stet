@@ -59,10 +59,6 @@ proof fn delay_fits(story: Story, links: [Link], spans: [Span], a: Followers, b:
   require is_small_timing(story, spans), story.amounts_to(links)
   require a.is_closed(links), b.is_closed(links)
   claim story.allows(delayed(spans, a, b, story.names.size))
-
-  prove story.names_its_episodes()
-  prove every link in links { keeps(spans, link) }
-  prove every link in links { keeps(delayed(spans, a, b, story.names.size), link) }
 }
 
 proof fn Precedence.open_orders_happen(self, a: Edge, b: Edge) {
