@@ -333,6 +333,31 @@ test "a settled edge has a cap on it, and any other fades" (seed: u64) {
   }
 }
 
+test "a fade is wide enough to see, and reaches past no other edge" (seed: u64) {
+  bars = groups(picture_of(tales.possible(seed)), "bar")
+  xs = bars.map(bar => span_of(bar).start) + bars.map(bar => span_of(bar).end)
+  for bar in bars {
+    Span { start, end } = span_of(bar)
+    [_, (from, 1), (to, 1), _] = bar.split_text("<stop").list()[1..].map(rest => {
+      offset = between(rest, "offset=\"", "\"").to_float() else panic("it's a number")
+      x = (F64(end - start) * offset).round().to_int() else panic("it's finite")
+      (start + x, number("<stop{rest}", "stop", "stop-opacity"))
+    }) else panic("a bar is solid between its two fades")
+
+    expect start + 20 <= from <= to <= end - 20
+    expect not xs.any(x => start < x < from or to < x < end)
+  }
+}
+
+test "the legend says what a cap, a fade and a dotted line mean" {
+  legend = between(picture_of(story_from("- a")), "<linearGradient id=\"soft\">", "</g>").lines()
+  [_, cap, sharp, fade, soft, tie, same] = legend else panic("it has three signs and their words")
+  expect cap.contains(`width="3"`)
+    and sharp.contains(">sharp: its order with every edge is settled<")
+  expect fade.contains("url(#soft)") and soft.contains(">soft: one of several places")
+  expect tie.contains(`class="tie"`) and same.contains(">certainly at the same moment<")
+}
+
 test "dotted lines join all the edges that must coincide, and no others" (seed: u64) {
   story = tales.possible(seed)
   known = deduce(story.names.size, story.statements)
