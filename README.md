@@ -53,21 +53,29 @@ You can also write `begins` for `starts`, `overlaps with`, and `is` or `happens`
 
 ## How sure it is
 
-Proved, of the statements as they were read:
-- When the program finds the order of two edges to be settled, it holds in every timing that fits the statements. An edge that it finds to be sharp can't change places with any other.
-- Breaking a statement down into comparisons of edges neither adds nor loses anything.
+Every proof starts from the statements as they were read, and stops at the orders, circles and pixel positions that the program works out. Reading the text, and writing those as words and shapes, are only tested.
+
+Proved, for a story of any size:
+- What the program finds about the order of two edges is exact. It allows "before", "together" or "after" just if some timing that fits the statements has it. So no open order is taken as settled, and no settled one as open. That includes how each stop's start lies against the one before.
+- An edge is found to be sharp just if it can't change its order with any other.
+- Edges that are grouped at one moment coincide in every timing that fits.
+- Breaking the statements down into comparisons of edges neither adds nor loses anything.
 - Turning the order into pixels keeps every statement true.
-- The formula that places the reader's stops puts each to the right of the one before.
+- The places of the reader's stops run from left to right without touching, inside the margins. The page is always wide enough for that.
 
-Checked on every run, before anything is shown:
-- The order that's chosen satisfies every statement.
-- Each circle is closed and is made of your statements. It's proved that no timing satisfies a circle that passes this check.
+Checked on every run, before anything is shown. The program stops if a check fails, and it's proved that what passes has these properties:
+- The order that's chosen satisfies every statement. The proofs above use it to know that the story is possible.
+- No timing satisfies a circle's statements, and some timing satisfies the others if you drop any one. No two circles share a statement, and the story is possible without all of theirs.
+- Every episode has a row. Two bars share any height only if one certainly follows the other, so none covers another.
 
-Only tested, mostly against all 23,917 ways to time four episodes:
+Only tested:
 - Each relation's definition, on which the proofs rest, matches the table above.
-- Every story gets either an order or a circle, and a circle has no needless statement.
-- No settled order is shown as open.
-- Each row is in a certain order, and no fewer rows would do.
-- Reading the text, and writing the report and the SVG. The tests read the bars, edges, stops and links back from the finished SVG.
+- Those checks never fail, so every story gets either an order or a circle.
+- No fewer rows would do, and all the edges that must coincide are grouped together.
+- Reading the text. Generated stories are written in all the wordings above, and have to read back line for line. A line with two readings has to be refused.
+- The report. Its telling order, turns, story order, open orders and circles are read back from its words.
+- The picture. Its stops, turns, links, badges, bars, rows, caps, fades, dotted lines, questions and rings are read back from the finished SVG.
+
+The tests compare with two slow models. One tries all 23,917 ways to time four episodes. The other deduces what follows in stories of up to fourteen, and is itself tested against the first. No test renders the SVG, so its style sheet isn't checked, and the widths of its text are estimates.
 
 There's no limit on a story's size, but time and memory grow roughly with its square. A thousand episodes take about a tenth of a second, and five thousand took up to 7 seconds and 700 MB.
