@@ -58,6 +58,14 @@ test "the picture never replaces the story" with scenarios {
   })
 }
 
+test "the picture doesn't replace a story that came through standard input" with scenarios {
+  with_tool(() => {
+    run = run_command("--svg tale", input: tale)
+    expect read_file("tale") == tale
+    expect run.exit_code == 2 and run.stdout == ""
+  })
+}
+
 test "a picture that can't be saved exits with 3" with scenarios {
   with_tool(() => {
     expect run_command("tale --svg nowhere/out.svg").exit_code == 3
