@@ -1,5 +1,6 @@
 // These tests run the real main on a simulated machine.
 import server/scenarios { CommandResult, read_file, run_command, write_file }
+import ./tales
 
 const tale = "- wake\n- storm\nstorm before wake\n"
 
@@ -63,6 +64,41 @@ test "the picture doesn't replace a story that came through standard input" with
     run = run_command("--svg tale", input: tale)
     expect read_file("tale") == tale
     expect run.exit_code == 2 and run.stdout == ""
+  })
+}
+
+// A story with a drawn telling, in a file that begins and is spaced in one of several ways.
+fn story_text(seed: u64) -> Text {
+  story = tales.possible(seed)
+  lines = story.telling.map(stop => "- {story.names[stop.episode]}: {stop.note}")
+  opening = each("", "\u{feff}", "title: <svg>\r\n\t", "wake before wake\n")
+  opening + lines.join("\n")
+}
+
+test "no story is ever replaced, wherever the input comes from" (seed: u64) with scenarios {
+  draft = story_text(seed)
+  (source, input) = each(
+    ("draft", ""),
+    ("./draft", ""),
+    ("tale", ""),
+    ("", draft),
+    ("-", draft),
+    ("", "{draft}\n- an afterthought"),
+  )
+  with_tool(() => {
+    write_file("draft", draft)
+    run = run_command("{source} --svg draft", input)
+    expect read_file("draft") == draft
+    expect run.exit_code == 2 and run.stdout == "" and run.stderr.contains("would overwrite")
+  })
+}
+
+test "a file that isn't a story is replaced" with scenarios {
+  with_tool(() => {
+    earlier = run_command("--svg -", input: "- dawn").stdout
+    write_file("out.svg", each(concat([earlier]), concat([""]), concat(["- ", [u8(0xff)]])))
+    expect run_command("tale --svg out.svg") == run_command("tale")
+    expect read_file("out.svg") == run_command("tale --svg -").stdout
   })
 }
 
