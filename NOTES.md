@@ -26,4 +26,4 @@
 - The circles that are shown share no statement, and the story is possible without all of their statements. So mending one circle may bring another to light.
 - An impossible story still gets its reader's line, with the episodes that are on no circle dimmed.
 - The picture asks at most eight of the open questions, those whose edges are closest in the drawn order, and says how many there are.
-- `--svg` replaces an existing file, but never the story's own file when that's named on the command line.
+- `--svg` replaces an existing file, unless that file reads as a story. Then nothing is written, and the exit code is 2.

@@ -39,10 +39,16 @@ fn refuse(unreadable: parser.Unreadable) -> u8 {
   Exit.bad_input.code
 }
 
-fn would_overwrite_story(options: Options) -> Bool {
-  options.file?.path() is some(input)
-    and options.svg?.path() is some(output)
-    and io.is_same_file(input, output)
+// This goes by what the file holds, since a story that's piped in has no path to compare.
+fn would_overwrite_story(svg: cli.FileOrDash?) -> Bool {
+  path = svg?.path() else return false
+
+  // Reading a pipe or a terminal would wait for input.
+  if io.stat(path)?.kind is not some(:file) { return false }
+
+  text = io.read(path).utf8() else return false
+  _ = parser.parse(text) catch _ { return false }
+  true
 }
 
 fn present(story: Story, verdict: Verdict, svg: cli.FileOrDash?) {
@@ -63,9 +69,9 @@ fn main() -> u8 {
     return complain(:bad_input, "{e}")
   }
 
-  is_clash = would_overwrite_story(options) catch e { return complain(:lost_output, "{e}") }
+  is_clash = would_overwrite_story(options.svg) catch e { return complain(:lost_output, "{e}") }
   if is_clash {
-    return complain(:bad_input, "the picture would overwrite the story")
+    return complain(:bad_input, "the picture would overwrite a story")
   }
 
   text = bytes.utf8() else return complain(:bad_input, "the story isn't UTF-8 text")

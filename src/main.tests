@@ -54,7 +54,7 @@ test "the picture is saved beside the report, or printed in its place" with scen
 
 test "the picture never replaces the story" with scenarios {
   with_tool(() => {
-    expect run_command("tale --svg ./tale") == refusal("the picture would overwrite the story")
+    expect run_command("tale --svg ./tale") == refusal("the picture would overwrite a story")
     expect read_file("tale") == tale
   })
 }
@@ -63,7 +63,7 @@ test "the picture doesn't replace a story that came through standard input" with
   with_tool(() => {
     run = run_command("--svg tale", input: tale)
     expect read_file("tale") == tale
-    expect run.exit_code == 2 and run.stdout == ""
+    expect run == refusal("the picture would overwrite a story")
   })
 }
 
@@ -89,7 +89,7 @@ test "no story is ever replaced, wherever the input comes from" (seed: u64) with
     write_file("draft", draft)
     run = run_command("{source} --svg draft", input)
     expect read_file("draft") == draft
-    expect run.exit_code == 2 and run.stdout == "" and run.stderr.contains("would overwrite")
+    expect run == refusal("the picture would overwrite a story")
   })
 }
 

@@ -23,6 +23,21 @@ echo 'wake meets storm' | cat tale - > circle
 exits_with 1 < circle
 has out "These two statements can't both be true"
 
+cp tale kept
+ln -s tale link
+for target in tale link; do
+  exits_with 2 --svg "$target" < tale
+  has err 'would overwrite a story'
+  cmp tale kept
+done
+
+# A pipe is written to, and isn't read to see whether it holds a story.
+mkfifo pipe
+timeout 30 cat pipe > piped &
+exits_with 0 tale --svg pipe
+wait
+has piped '</svg>'
+
 exits_with 2 missing
 has err 'no such file or folder'
 
