@@ -39,6 +39,11 @@ test "case, spacing and a full stop don't matter" {
   expect relation_in("  A \t Before\u{a0}B.") == :before
 }
 
+test "a name that trails off is the same name" {
+  expect parse("- the wait...\n- dawn\n- the wait").names == ["the wait...", "dawn"]
+  expect mistakes_in("- the wait...\n- dawn\ndawn after the wait....").is_empty()
+}
+
 test "the telling keeps its order, and can return to an episode" {
   story =
     parse("\u{feff}Title: Tide\r\n# a comment\n- wake: rain: again\n\n- the 10:30 train\n-Wake:")
