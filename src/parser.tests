@@ -187,6 +187,36 @@ test "a written story reads back whole, however its lines are mixed and spaced" 
   expect parse(lines.join(pick(edit rng, ["\n", "\r\n"]))) == Story { ..story, statements }
 }
 
+// Changes each word in the ways that README.md says don't matter.
+fn respelled(edit rng: Rng, text: Str) -> Text {
+  var words = List<Text>()
+  for word in text.words() {
+    cased = pick(edit rng, [unicode.lower(word), unicode.upper(word)])
+    words.push(cased + ".".repeat(rng.below(5)))
+  }
+
+  words.join(" ")
+}
+
+test "case and full stops change nothing, on any word of a name or a statement" (seed: u64) {
+  story = tales.doubtful(seed)
+  var rng = random.new(~seed), lines = List<Text>()
+  for stop in story.telling {
+    lines.push("- {respelled(edit rng, story.names[stop.episode])}")
+  }
+
+  for statement in story.statements {
+    (a, b) = (story.names[statement.subject], story.names[statement.object])
+    wording = pick(edit rng, wordings(a, statement.relation, b))
+    lines.push(respelled(edit rng, wording))
+  }
+
+  found = parse(lines.join("\n"))
+  expect found.telling.map(stop => stop.episode) == story.telling.map(stop => stop.episode)
+  expect found.statements.map(said => (said.subject, said.relation, said.object))
+    == story.statements.map(said => (said.subject, said.relation, said.object))
+}
+
 type Name = List<Word> where 1 <= it.size <= 2
 
 fn spelled(words: [Word]) -> Text { words.map(word => word.name).join(" ") }
