@@ -89,9 +89,9 @@ fn cut_at_colon(text: Str) -> (Str, Str?) {
   (text.trim(), none)
 }
 
-// Words match whatever their case, and with or without a full stop.
+// Words match whatever their case, and however many full stops they end with.
 fn keys_of(text: Str) -> List<Text> {
-  text.words().map(word => unicode.name_key(word.trim_suffix(".")))
+  text.words().map(word => unicode.name_key(word.trim_end_chars(".")))
 }
 
 fn Draft.add_title_or_statement(edit self, line_number: Int, line: Str) {
@@ -174,5 +174,5 @@ fn Draft.why_unreadable(self, text: Str) -> Problem {
   closest =
     unknown_names.min_by(names => names.sum(((from, to)) => to - from)) else return :no_phrase
   (from, to) = closest[0]
-  :unknown_episode(text.words().list()[from..to].join(" ").trim_suffix("."))
+  :unknown_episode(text.words().list()[from..to].join(" ").trim_end_chars("."))
 }

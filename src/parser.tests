@@ -42,6 +42,7 @@ test "case, spacing and a full stop don't matter" {
 test "a name that trails off is the same name" {
   expect parse("- the wait...\n- dawn\n- the wait").names == ["the wait...", "dawn"]
   expect mistakes_in("- the wait...\n- dawn\ndawn after the wait....").is_empty()
+  expect mistakes_in("- dawn\ndawn after the wait...") == [(2, :unknown_episode("the wait"))]
 }
 
 test "the telling keeps its order, and can return to an episode" {
