@@ -29,6 +29,33 @@ test "a conflict exits with 1" with scenarios {
   })
 }
 
+const keeper: [u8] = embed "../stories/keeper.story"
+const alibi: [u8] = embed "../stories/alibi.story"
+
+test "the sample stories get their verdicts" with scenarios {
+  with_tool(() => {
+    possible = run_command("", input: keeper)
+    expect possible.exit_code == 0
+    expect possible.stdout.lines().filter(line => line.contains("] ? ")) == [
+      "   [2] ? the quarrel starts (in any order with [3])",
+      "   [3] ? the storm starts (in any order with [2, 4])",
+      "   [4] ? the quarrel ends (in any order with [3])",
+      "  [10] ? the letter starts (in any order with [11])",
+      "  [11] ? childhood ends = the city years starts (in any order with [10, 12])",
+      "  [12] ? the letter ends (in any order with [11])",
+    ]
+
+    impossible = run_command("", input: alibi)
+    expect impossible.exit_code == 1
+    expect impossible.stdout.lines().filter(line => line.starts_with("  line ")) == [
+      "  line 12: the blackout during the card game",
+      "  line 13: the shot during the blackout",
+      "  line 14: the walk starts when the card game ends",
+      "  line 15: the walk before the shot",
+    ]
+  })
+}
+
 test "input that can't be read exits with 2, and says why" with scenarios {
   with_tool(() => {
     expect run_command("x") == refusal("\"x\": no such file or folder")
