@@ -58,7 +58,11 @@ pub fn pack(chronology: Chronology) -> List<List<Episode>> {
   }
 
   // Links come down from the reader's line, so long bars go underneath, where they hide none.
-  rows.sort_by(row => row.map(episode => spans[episode].end - spans[episode].start).max() else 0)
+  rows.sort_by(row => {
+    lengths = row.map(episode => spans[episode].end - spans[episode].start)
+    lengths.max() else panic("a row has an episode")
+  })
+
   if rows.flat_map(row => row).sorted() != episodes {
     panic("a matching puts each episode in one row")
   }
