@@ -15,14 +15,14 @@ With no file, it reads standard input. It exits with 0 for a possible story, 1 f
 
     title: The Keeper's Daughter
 
-    # Episodes begin with a dash, in telling order. A note may follow a colon.
+    # Episodes begin with a dash, in telling order. A note may follow a colon and a space.
     - the wake: Mara stands by her father's coffin
     - the storm
     - the wreck
     - the letter
     - the wake: she sits with him until morning
 
-    # Every other line is a statement.
+    # Every other line is a statement, and has no dash.
     the wreck during the storm
     the letter starts when the wreck ends
     the storm before the wake
@@ -61,12 +61,12 @@ Proved, for a story of any size:
 - Edges that are grouped at one moment coincide in every timing that fits.
 - Breaking the statements down into comparisons of edges neither adds nor loses anything.
 - Turning the order into pixels keeps every statement true.
-- The places of the reader's stops run from left to right without touching, inside the margins. The page is always wide enough for that.
+- The reader's line has a place for each stop. The places run from left to right without touching, inside the margins. That each stop is drawn at its own place, in telling order, is only tested.
 
-Checked on every run, before anything is shown. The program stops if a check fails, and it's proved that what passes has these properties:
-- The order that's chosen satisfies every statement. The proofs above use it to know that the story is possible.
+Checked on every run, before the result is shown. The program stops if a check fails, and it's proved that what passes has these properties:
+- The order that's chosen for the bars satisfies every statement, so the story is possible. That the report lists the same order is only tested.
 - No timing satisfies a circle's statements, and some timing satisfies the others if you drop any one. No two circles share a statement, and the story is possible without all of theirs.
-- Every episode has a row. Two bars share any height only if one certainly follows the other, so none covers another.
+- In a picture, every episode has a row. Two bars share any height only if one certainly follows the other, so none covers another.
 
 Only tested:
 - Each relation's definition, on which the proofs rest, matches the table above.
@@ -75,6 +75,7 @@ Only tested:
 - Reading the text. Generated stories are written in all the wordings above, and have to read back line for line. A line with two readings has to be refused.
 - The report. Its telling order, turns, story order, open orders and circles are read back from its words.
 - The picture. Its stops, turns, links, badges, bars, rows, caps, fades, dotted lines, questions and rings are read back from the finished SVG.
+- Saving the picture never replaces a file that reads as a story.
 
 The tests compare with two slow models. One tries all 23,917 ways to time four episodes. The other deduces what follows in stories of up to fourteen, and is itself tested against the first. No test renders the SVG, so its style sheet isn't checked, and the widths of its text are estimates.
 
