@@ -1,10 +1,6 @@
 # Notes
 
 ## Open questions about the spec
-- **Does "before" allow one episode to end just as the next starts?** Taken as no: there's a gap. Likewise "during" shares neither edge. `meets`, `within` and `no later than` say the other things.
-- **Does "overlaps" say which episode starts first?** Taken as no. It only says that the two share some time, as in everyday speech, so that no order is invented.
-- **When the order of two edges is open, which is softened?** Both. So an episode that no statement mentions softens every edge in the story, since it could fall anywhere.
-- **May the telling return to an episode?** Taken as yes. It has one bar, and a stop on the reader's line for each time that it's listed.
 - **Is `- b before a` an episode or a statement?** Taken as an episode, like every line that begins with a dash, since `- Mara meets Tom` is a fair name. So a writer who puts a dash before a statement loses it with no warning, and may miss a conflict. The other choice is to refuse the line when both sides name episodes.
 - **Does a colon with no space after it begin a note?** Taken as no, so that `the 10:30 train` can be a name. So `- the wake:she sits` is a new episode, and not a return to the wake. The other choice is to cut at any colon that isn't between digits.
 - **May `--svg` replace a file that isn't a picture?** Taken as yes, unless it reads as a story. So a manuscript, or a story with a mistake in it, is lost if it's named by accident. The other choice is to replace only SVG files.
@@ -20,6 +16,10 @@
 
 ## Other rules
 - Every episode takes some time: it starts before it ends.
+- `before` and `during` are strict: `before` leaves a gap, and `during` shares neither edge. `meets`, `within` and `no later than` say the other things.
+- `overlaps` gives no order. It only says that the two share some time.
+- When the order of two edges is open, both are soft. So an episode that no statement mentions softens every edge in the story, since it could fall anywhere.
+- The telling may return to an episode. It has one bar, and a stop on the reader's line for each time that it's listed.
 - The telling order is never evidence of what happened first. It only breaks ties in where soft edges are drawn.
 - A name can't begin with `#` or `-`, and a comment takes a whole line.
 - A line ends with LF or CR LF. One with any other line break among its words (a lone CR, a vertical tab, a form feed, U+0085, U+2028 or U+2029) is refused, even if it's a comment.
