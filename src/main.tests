@@ -120,6 +120,17 @@ test "no story is ever replaced, wherever the input comes from" (seed: u64) with
   })
 }
 
+test "the picture doesn't replace a manuscript, or a story with a mistake in it" with scenarios {
+  draft =
+    each("It was a dark night, and the lamp was out.\n", "- storm\n- wreck\nstorm befor wreck\n")
+  with_tool(() => {
+    write_file("draft.txt", draft)
+    run = run_command(each("tale --svg draft.txt", "--svg draft.txt tale"))
+    expect read_file("draft.txt") == draft
+    expect run == refusal("the picture would overwrite a file that isn't a picture")
+  })
+}
+
 test "a file that isn't a story is replaced" with scenarios {
   with_tool(() => {
     earlier = run_command("--svg -", input: "- dawn").stdout
