@@ -23,6 +23,17 @@ table Exit    | code: u8 {
   lost_output | 3
 }
 
+// The program only writes by saving the picture, and only where it has found no regular file, an
+// empty one or a picture.
+claim never uses files except [files.read, io.save_or_print]
+
+claim before io.save_or_print(out, _) {
+  if out is some(path) {
+    (last io.stat(path) returned found and found?.kind is not some(:file))
+      or (last io.read(path, _) returned held and (held.is_empty() or held.starts_with("<svg ")))
+  }
+}
+
 fn complain(exit: Exit, message: Str) -> u8 {
   io.report(exit.code, "storytime: {system.unquoted_line(message)}")
 }

@@ -1,8 +1,9 @@
 // These tests run the real main on a simulated machine.
-import server/scenarios { CommandResult, read_file, run_command, write_file }
+import server/scenarios { CommandResult, read_file, read_file_bytes, run_command, write_file }
 import ./tales
 
 const tale = "- wake\n- storm\nstorm before wake\n"
+const not_a_picture = "the picture would overwrite a file that isn't a picture"
 
 fn with_tool(scene: fn()) {
   scenarios.run(main, autostart: false, files: [("tale", tale)], scene)
@@ -98,7 +99,8 @@ test "the picture doesn't replace a story that came through standard input" with
 fn story_text(seed: u64) -> Text {
   story = tales.possible(seed)
   lines = story.telling.map(stop => "- {story.names[stop.episode]}: {stop.note}")
-  opening = each("", "\u{feff}", "title: <svg>\r\n\t", "wake before wake\n")
+  opening =
+    each("", "\u{feff}", "title: <svg>\r\n\t", "wake before wake\n", "<svg meets wake\n- <svg\n")
   opening + lines.join("\n")
 }
 
@@ -127,16 +129,54 @@ test "the picture doesn't replace a manuscript, or a story with a mistake in it"
     write_file("draft.txt", draft)
     run = run_command(each("tale --svg draft.txt", "--svg draft.txt tale"))
     expect read_file("draft.txt") == draft
-    expect run == refusal("the picture would overwrite a file that isn't a picture")
+    expect run == refusal(not_a_picture)
   })
 }
 
-test "a file that isn't a story is replaced" with scenarios {
+test "an empty file or an earlier picture is replaced" with scenarios {
   with_tool(() => {
     earlier = run_command("--svg -", input: "- dawn").stdout
-    write_file("out.svg", each(concat([earlier]), concat([""]), concat(["- ", [u8(0xff)]])))
+    write_file("out.svg", each(earlier, "", "<svg xmlns=\"http://www.w3.org/2000/svg\"></svg>\n"))
     expect run_command("tale --svg out.svg") == run_command("tale")
     expect read_file("out.svg") == run_command("tale --svg -").stdout
+  })
+}
+
+test "whatever a file holds, it's replaced just if it begins as a picture does" (rest: List<u8>)
+    with scenarios {
+  // The first is a picture's, and each of the others is nearly one, or nearly empty or a story.
+  opening = each(
+    "<svg ",
+    "<svg>",
+    "<svg\n",
+    "<SVG ",
+    " <svg ",
+    "\u{feff}<svg ",
+    "<?xml version=\"1.0\"?>\n<svg ",
+    "<",
+    "\n\u{0}",
+    "- storm\nstorm befor wreck\n",
+  )
+  contents = concat([opening, rest])
+  name = each("out.svg", "draft.txt")
+  with_tool(() => {
+    write_file(name, contents)
+    run = run_command("tale --svg {name}")
+    if contents.starts_with("<svg ") {
+      expect run == run_command("tale") and read_file(name) == run_command("tale --svg -").stdout
+    } else {
+      expect read_file_bytes(name) == contents
+      expect run == refusal(not_a_picture)
+    }
+  })
+}
+
+test "a file that's blank, or isn't text, is kept too" with scenarios {
+  contents = each(concat(["\n"]), concat(["<svg"]), concat(["- ", [u8(0xff)]]))
+  with_tool(() => {
+    write_file("out.svg", contents)
+    expect run_command("tale --svg out.svg") == refusal(not_a_picture)
+    expect read_file_bytes("out.svg") == contents
   })
 }
 
