@@ -3,7 +3,6 @@
 ## Open questions about the spec
 - **Is `- b before a` an episode or a statement?** Taken as an episode, like every line that begins with a dash, since `- Mara meets Tom` is a fair name. So a writer who puts a dash before a statement loses it with no warning, and may miss a conflict. The other choice is to refuse the line when both sides name episodes.
 - **Does a colon with no space after it begin a note?** Taken as no, so that `the 10:30 train` can be a name. So `- the wake:she sits` is a new episode, and not a return to the wake. The other choice is to cut at any colon that isn't between digits.
-- **May `--svg` replace a file that isn't a picture?** Taken as yes, unless it reads as a story. So a manuscript, or a story with a mistake in it, is lost if it's named by accident. The other choice is to replace only SVG files.
 
 ## Rules that must always hold
 1. The bars that I'm shown agree with every statement that I wrote.
@@ -13,6 +12,7 @@
 5. The reader's line has my episodes in exactly the order that I listed them, each linked to its own bar.
 6. No bar covers another, and there are no more rows than rule 3 needs.
 7. No line of my story is skipped or guessed at. If it can't be read in exactly one way, I'm told which line it is.
+8. Saving a picture never destroys a file of mine that isn't a picture.
 
 ## Other rules
 - Every episode takes some time: it starts before it ends.
@@ -30,4 +30,5 @@
 - The circles that are shown share no statement, and the story is possible without all of their statements. So mending one circle may bring another to light.
 - An impossible story still gets its reader's line, with the episodes that are on no circle dimmed.
 - The picture asks at most eight of the open questions, those whose edges are closest in the drawn order, and says how many there are.
-- `--svg` replaces an existing file, unless that file reads as a story. Then nothing is written, and the exit code is 2.
+- The file that `--svg` names is checked before the story is read for mistakes. One that can't be read exits with 3, and so does one that can't be written, unless it reads as a story.
+- `--svg /dev/stdout` prints both the picture and the report, even into a file that isn't a picture, since that only adds to it. Through a link of your own to /dev/stdout, such a file is left alone, with exit code 3.

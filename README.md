@@ -11,6 +11,8 @@
 
 With no file, it reads standard input. It exits with 0 for a possible story, 1 for an impossible one, 2 for input that it can't read, and 3 for output that it can't write.
 
+`--svg` replaces an existing file only if it's empty or its first bytes are `<svg `, as in the program's own pictures, and never if it reads as a story. Any other file, even an SVG that begins with `<?xml`, is left as it was. Then nothing is printed but a message, and the exit code is 2.
+
 ## Writing a story
 
     title: The Keeper's Daughter
@@ -53,7 +55,7 @@ You can also write `begins` for `starts`, `overlaps with`, and `is` or `happens`
 
 ## How sure it is
 
-Every proof starts from the statements as they were read, and stops at the orders, circles and pixel positions that the program works out. Reading the text, and writing those as words and shapes, are only tested.
+Every proof about a story starts from the statements as they were read, and stops at the orders, circles and pixel positions that the program works out. Reading the text, and writing those as words and shapes, are only tested.
 
 Proved, for a story of any size:
 - What the program finds about the order of two edges is exact. It allows "before", "together" or "after" just if some timing that fits the statements has it. So no open order is taken as settled, and no settled one as open. That includes how each stop's start lies against the one before.
@@ -62,6 +64,8 @@ Proved, for a story of any size:
 - Breaking the statements down into comparisons of edges neither adds nor loses anything.
 - Turning the order into pixels keeps every statement true.
 - The reader's line has a place for each stop. The places run from left to right without touching, inside the margins. That each stop is drawn at its own place, in telling order, is only tested.
+
+Proved of saving: the picture is only saved where the program has found no regular file, an empty one or one that begins with `<svg `, or where a trial save has shown a stream such as /dev/stdout. Nothing else writes a file. It looks before it works the story out, so it can't protect a file that another program writes in between.
 
 Checked on every run, before the result is shown. The program stops if a check fails, and it's proved that what passes has these properties:
 - The order that's chosen for the bars satisfies every statement, so the story is possible. That the report lists the same order is only tested.
@@ -75,7 +79,7 @@ Only tested:
 - Reading the text. Generated stories are written in all the wordings above, and have to read back line for line. A line with two readings has to be refused.
 - The report. Its telling order, turns, story order, open orders and circles are read back from its words.
 - The picture. Its stops, turns, links, badges, bars, rows, caps, fades, dotted lines, questions and rings are read back from the finished SVG.
-- Saving the picture never replaces a file that reads as a story.
+- Saving the picture never replaces a story that begins with `<svg `, and does replace an earlier picture. The trial save takes no ordinary file for a stream.
 
 The tests compare with two slow models. One tries all 23,917 ways to time four episodes. The other deduces what follows in stories of up to fourteen, and is itself tested against the first. No test renders the SVG, so its style sheet isn't checked, and the widths of its text are estimates.
 

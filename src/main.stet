@@ -23,14 +23,15 @@ table Exit    | code: u8 {
   lost_output | 3
 }
 
-// The program only writes by saving the picture, and only where it has found no regular file, an
-// empty one or a picture.
-claim never uses files except [files.read, io.save_or_print]
+// The picture is only saved where the program has found no regular file, an empty one, a picture or
+// a stream.
+claim never uses files except [files.read, io.save_or_print, would_be_replaced]
 
 claim before io.save_or_print(out, _) {
   if out is some(path) {
     (last io.stat(path) returned found and found?.kind is not some(:file))
       or (last io.read(path, _) returned held and (held.is_empty() or held.starts_with("<svg ")))
+      or last would_be_replaced(path) returned false
   }
 }
 
@@ -50,14 +51,44 @@ fn refuse(unreadable: parser.Unreadable) -> u8 {
   Exit.bad_input.code
 }
 
+table Clash     | message: Str {
+  story         | "the picture would overwrite a story"
+  not_a_picture | "the picture would overwrite a file that isn't a picture"
+}
+
 // This goes by what the file holds, since a story that's piped in has no path to compare.
-fn would_overwrite_story(svg: cli.FileOrDash?) -> Bool {
-  path = svg?.path() else return false
+fn check_target(svg: cli.FileOrDash?) {
+  path = svg?.path() else return
 
   // Reading a pipe or a terminal would wait for input.
-  if io.stat(path)?.kind is not some(:file) { return false }
+  if io.stat(path)?.kind is not some(:file) { return }
 
-  text = io.read(path).utf8() else return false
+  held = io.read(path)
+  if reads_as_story(held) { fail Clash.story }
+  if held.is_empty() or held.starts_with("<svg ") { return }
+  if would_be_replaced(path) { fail Clash.not_a_picture }
+}
+
+type Abandoned {}
+
+// Begins a save and abandons it, so a file that can't be written fails as it would for the picture.
+// A stream such as /dev/stdout may lead to a file, but it's only added to, and is `invalid` here.
+fn would_be_replaced(path: Path) -> Bool {
+  claim never uses files except [io.save_with]
+  claim io.save_with never returned _
+
+  io.save_with(path, _ => fail Abandoned {}) catch e {
+    match e {
+      Abandoned(_) => {}
+      io.Error(failure) => if failure.reason is :invalid { return false } else { fail failure }
+    }
+  }
+
+  true
+}
+
+fn reads_as_story(bytes: [u8]) -> Bool {
+  text = bytes.utf8() else return false
   _ = parser.parse(text) catch _ { return false }
   true
 }
@@ -80,9 +111,11 @@ fn main() -> u8 {
     return complain(:bad_input, "{e}")
   }
 
-  is_clash = would_overwrite_story(options.svg) catch e { return complain(:lost_output, "{e}") }
-  if is_clash {
-    return complain(:bad_input, "the picture would overwrite a story")
+  check_target(options.svg) catch e {
+    return match e {
+      Clash(clash) => complain(:bad_input, clash.message)
+      io.Error(failure) => complain(:lost_output, "{failure}")
+    }
   }
 
   text = bytes.utf8() else return complain(:bad_input, "the story isn't UTF-8 text")

@@ -1,5 +1,8 @@
 // These tests run the real main on a simulated machine.
-import server/scenarios { CommandResult, read_file, read_file_bytes, run_command, write_file }
+import file_details
+import server/scenarios {
+  CommandResult, main_host, read_file, read_file_bytes, run_command, write_file,
+}
 import ./tales
 
 const tale = "- wake\n- storm\nstorm before wake\n"
@@ -183,5 +186,27 @@ test "a file that's blank, or isn't text, is kept too" with scenarios {
 test "a picture that can't be saved exits with 3" with scenarios {
   with_tool(() => {
     expect run_command("tale --svg nowhere/out.svg").exit_code == 3
+  })
+}
+
+test "a manuscript that can't be read or written exits with 3, and is kept" with scenarios {
+  mode = each(0o200, 0o444)
+  with_tool(() => {
+    write_file("draft.txt", "It was a dark night.")
+    main_host().edit_disk(disk => {
+      with Fs, Disk, FileInfo, FileControl = edit disk { file_details.chmod("draft.txt", mode) }
+    })
+
+    expect run_command("tale --svg draft.txt")
+      == CommandResult { exit_code: 3, stderr: "storytime: \"draft.txt\": access is denied\n" }
+    expect read_file("draft.txt") == "It was a dark night."
+  })
+}
+
+test "a manuscript outlives a kill, a power cut or a failing disk" with scenarios {
+  with_tool(() => {
+    write_file("draft.txt", "It was a dark night.")
+    simulate(() => { _ = run_command("tale --svg draft.txt") })
+    expect read_file("draft.txt") == "It was a dark night."
   })
 }

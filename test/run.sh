@@ -31,6 +31,25 @@ for target in tale link; do
   cmp tale kept
 done
 
+echo 'It was a dark night.' > prose
+mkdir drafts
+cp prose drafts/one
+ln -s drafts/one draft-link
+for target in drafts/one draft-link; do
+  exits_with 2 tale --svg "$target"
+  has err "isn't a picture"
+  cmp drafts/one prose
+  [ ! -s out ]
+  [ "$(ls -A drafts)" = one ]
+done
+
+# A stream that leads to a file with something in it is added to, and isn't refused.
+cp prose log
+"$PROGRAM" tale --svg /dev/stdout >> log
+"$PROGRAM" tale --svg /dev/stderr > out 2>> log
+has log 'It was a dark night.'
+[ "$(grep -c '</svg>' log)" = 2 ]
+
 # A pipe is written to, and isn't read to see whether it holds a story.
 mkfifo pipe
 timeout 30 cat pipe > piped &
