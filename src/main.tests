@@ -74,6 +74,43 @@ test "input that can't be read exits with 2, and says why" with scenarios {
   })
 }
 
+fn dash_refusal(line_numbers: [Int]) -> CommandResult {
+  message = "this reads as a statement, so drop its dash or rename the episode"
+  refusal(line_numbers.map(number => "line {number}: {message}").join("\nstorytime: "))
+}
+
+test "a statement with a dash is refused" with scenarios {
+  with_tool(() => {
+    expect run_command("", input: "- storm\n- wreck\n- storm before wreck\n- wreck before storm\n")
+      == dash_refusal([3, 4])
+
+    above = "- The Letter starts when the wreck ends.: page 4\n- the wreck\n- the letter\n"
+    expect run_command("", input: above) == dash_refusal([1])
+  })
+}
+
+test "a name may hold a phrase, unless there's an episode on each side of it" with scenarios {
+  with_tool(() => {
+    story = "- Mara meets Tom\n- Mara\nMara meets Tom before Mara\n"
+    expect run_command("", input: story) == CommandResult {
+      stdout: """
+        Telling order
+          1. Mara meets Tom
+          2. Mara (starts later)
+
+        Story order: the only one that fits
+          [1]   Mara meets Tom starts
+          [2]   Mara meets Tom ends
+          [3]   Mara starts
+          [4]   Mara ends
+
+        """,
+    }
+
+    expect run_command("", input: "{story}- Tom") == dash_refusal([1])
+  })
+}
+
 test "the picture is saved beside the report, or printed in its place" with scenarios {
   with_tool(() => {
     expect run_command("tale --svg out.svg") == run_command("tale")
