@@ -252,3 +252,56 @@ test "with names that are made of phrases' words, a line is read just if it has 
     }
   }
 }
+
+// The lines that are refused, each of which has to be refused for its dash.
+fn dashed_statements_in(lines: [Text]) -> List<Int> {
+  mistakes_in(lines.join("\n")).map(((line_number, problem)) => {
+    expect problem.message() == "this reads as a statement, so drop its dash or rename the episode"
+    line_number
+  })
+}
+
+test "a statement is used or refused, whatever its wording, dash, note and place" (seed: u64) {
+  story = tales.doubtful(seed)
+  var rng = random.new(~seed), lines = story.names.map(name => ("- {name}", false))
+  for statement in story.statements {
+    (a, b) = (story.names[statement.subject], story.names[statement.object])
+    wording = pick(edit rng, wordings(a, statement.relation, b))
+    text = respelled(edit rng, wording)
+    if rng.chance(0.3) {
+      dash = pick(edit rng, ["-", "- ", " -\t"])
+      lines.push((dash + text + pick(edit rng, ["", ":", " : page 4"]), true))
+    } else {
+      lines.push((text, false))
+    }
+  }
+
+  rng.shuffle(edit lines)
+  numbers = List.filled_by(lines.size, index => index + 1)
+  expect dashed_statements_in(lines.map(line => line.0))
+    == numbers.filter(number => lines[number - 1].1)
+}
+
+test "with names that are made of phrases' words, one is refused just if it's a statement" (
+  seed: u64,
+) {
+  // Each long name is a phrase between two others, which may be long too, and may not be listed.
+  var rng = random.new(seed), names: List<Text> = ["a", "b", "a starts", "before", "b ends"]
+  for _ in 0..6 {
+    (a, b) = (pick(edit rng, names), pick(edit rng, names))
+    relation = tales.every_relation[rng.below(tales.every_relation.size)]
+    names.push(pick(edit rng, wordings(a, relation, b)))
+  }
+
+  listed = List.filled_by(12, _ => pick(edit rng, names))
+  var statements = Set<Text>()
+  for a in listed {
+    for b in listed {
+      for relation in tales.every_relation { statements.extend(wordings(a, relation, b)) }
+    }
+  }
+
+  numbers = List.filled_by(listed.size, index => index + 1)
+  expect dashed_statements_in(listed.map(name => "- {name}"))
+    == numbers.filter(number => statements.has(listed[number - 1]))
+}
