@@ -1,7 +1,7 @@
 # Notes
 
 ## Open questions about the spec
-- **Is `- b before a` an episode or a statement?** Taken as an episode, like every line that begins with a dash, since `- Mara meets Tom` is a fair name. So a writer who puts a dash before a statement loses it with no warning, and may miss a conflict. The other choice is to refuse the line when both sides name episodes.
+- **Should a dashed line be refused if it's only nearly a statement?** Taken as no, since it may be a fair name. So `- storm befor wreck`, `- strom before wreck` and `- storm ends when wreck` (which doesn't say which edge) all become episodes, though each is refused without its dash. The last could be refused too, at little cost in names.
 - **Does a colon with no space after it begin a note?** Taken as no, so that `the 10:30 train` can be a name. So `- the wake:she sits` is a new episode, and not a return to the wake. The other choice is to cut at any colon that isn't between digits.
 
 ## Rules that must always hold
@@ -13,6 +13,7 @@
 6. No bar covers another, and there are no more rows than rule 3 needs.
 7. No line of my story is skipped or guessed at. If it can't be read in exactly one way, I'm told which line it is.
 8. Saving a picture never destroys a file of mine that isn't a picture.
+9. A line that reads as a statement about my episodes is either used as one or refused. It never silently becomes an episode.
 
 ## Other rules
 - Every episode takes some time: it starts before it ends.
@@ -24,7 +25,8 @@
 - A name can't begin with `#` or `-`, and a comment takes a whole line.
 - A line ends with LF or CR LF. One with any other line break among its words (a lone CR, a vertical tab, a form feed, U+0085, U+2028 or U+2029) is refused, even if it's a comment.
 - Case follows Unicode's default rules. So `Maße` and `Masse` are one name, and the Turkish `IŞIK` and `ışık` are two.
-- A statement may come above the episodes that it names. A name may contain a phrase's words, unless a statement then has two readings.
+- A statement may come above the episodes that it names. A name may contain a phrase's words, unless a statement then has two readings, or the name itself reads as one.
+- A name that's refused because it reads as a statement still counts as listed, when the other lines are checked.
 - `A ends when B` and the like are refused, since they don't say which edge of B is meant.
 - A story needs at least one episode, and has at most one title.
 - The circles that are shown share no statement, and the story is possible without all of their statements. So mending one circle may bring another to light.

@@ -32,6 +32,8 @@ With no file, it reads standard input. It exits with 0 for a possible story, 1 f
 
 This story returns to the wake, and leaves one thing open: whether the letter was finished before the storm was over. Case and full stops at the ends of words don't matter.
 
+An episode's line is refused if its name, without its note, reads as a statement with a listed episode on each side, whether those are listed above it or below. So `- Mara meets Tom` is a fair name, unless both `Mara` and `Tom` are episodes. Then you have to rename one of the three.
+
 | Statement | Meaning |
 |-|-|
 | `A before B`, `B after A` | A ends, and some time later B starts |
@@ -76,7 +78,7 @@ Only tested:
 - Each relation's definition, on which the proofs rest, matches the table above.
 - Those checks never fail, so every story gets either an order or a circle.
 - No fewer rows would do, and all the edges that must coincide are grouped together.
-- Reading the text. Generated stories are written in all the wordings above, and have to read back line for line. A line with two readings has to be refused.
+- Reading the text. Generated stories are written in all the wordings above, and have to read back line for line. A line with two readings has to be refused, and so does a statement with a dash.
 - The report. Its telling order, turns, story order, open orders and circles are read back from its words.
 - The picture. Its stops, turns, links, badges, bars, rows, caps, fades, dotted lines, questions and rings are read back from the finished SVG.
 - Saving the picture never replaces a story that begins with `<svg `, and does replace an earlier picture. The trial save takes no ordinary file for a stream.

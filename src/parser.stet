@@ -9,6 +9,7 @@ pub type Problem =
   | second_title
   | unnamed_episode
   | reserved_name(Text)
+  | dashed_statement
   | no_phrase
   | unknown_episode(Text)
   | missing_edge
@@ -21,6 +22,7 @@ pub fn Problem.message(self) -> Text {
     :second_title => "the story already has a title"
     :unnamed_episode => "this episode has no name"
     :reserved_name(name) => "a name can't begin with # or -, as \"{name}\" does"
+    :dashed_statement => "this reads as a statement, so drop its dash or rename the episode"
     :no_phrase =>
       "expected an episode, as in \"- storm\", or a statement, as in \"storm before wreck\""
     :unknown_episode(name) => "no episode is named \"{name}\""
@@ -35,6 +37,7 @@ pub type Unreadable = mistakes(List<Mistake>) | no_episodes
 type Draft {
   story: Story,
   episodes_by_key: Map<List<Text>, Episode> = Map(),
+  episode_lines: List<(Int, List<Text>)> = [],  // each one's number, and the keys of its name
   mistakes: List<Mistake> = [],
 }
 
@@ -54,9 +57,17 @@ pub fn parse(text: Str) -> Story {
     if line.is_empty() or line.starts_with("#") { continue }
 
     if line.strip_prefix("-") is some(entry) {
-      draft.add_stop(entry) catch problem { draft.mistakes.push(Mistake { line_number, problem }) }
+      draft.add_stop(line_number, entry) catch problem {
+        draft.mistakes.push(Mistake { line_number, problem })
+      }
     } else {
       other_lines.push((line_number, line))
+    }
+  }
+
+  for (line_number, keys) in draft.episode_lines {
+    if not draft.readings(keys).is_empty() {
+      draft.mistakes.push(Mistake { line_number, problem: :dashed_statement })
     }
   }
 
@@ -110,16 +121,18 @@ fn Draft.set_title(edit self, title: Str) {
   if not title.is_empty() { @story.title = title }
 }
 
-fn Draft.add_stop(edit self, entry: Str) {
+fn Draft.add_stop(edit self, line_number: Int, entry: Str) {
   (name, note) = cut_at_colon(entry)
   if name.is_empty() { fail Problem.unnamed_episode }
 
   // A statement that began with such a name would be taken for a comment or an episode.
   if name.starts_with("#") or name.starts_with("-") { fail Problem.reserved_name(name) }
 
-  episode = @episodes_by_key.get_or_insert(keys_of(name), @story.names.size)
+  keys = keys_of(name)
+  episode = @episodes_by_key.get_or_insert(keys, @story.names.size)
   if episode == @story.names.size { @story.names.push(name) }
   @story.telling.push(Stop { episode, note: note else "" })
+  @episode_lines.push((line_number, keys))
 }
 
 // One way to split a statement's words around a phrase. The subject begins at the first word.

@@ -78,6 +78,7 @@ test "every mistake is reported, in order" {
     title: two
     a then a
     a ends when a
+    - a meets a
     flod starts before a ends
     """
   expect mistakes_in(text) == [
@@ -87,7 +88,8 @@ test "every mistake is reported, in order" {
     (6, :second_title),
     (7, :no_phrase),
     (8, :missing_edge),
-    (9, :unknown_episode("flod")),
+    (9, :dashed_statement),
+    (10, :unknown_episode("flod")),
   ]
 }
 
