@@ -111,6 +111,37 @@ test "a name may hold a phrase, unless there's an episode on each side of it" wi
   })
 }
 
+test "a note or a title needs no space after its colon" with scenarios {
+  story = """
+    title:The Wake
+    - the wake
+    - the 10:30 train:he leaves: for good
+    - the wake:she sits
+    the 10:30 train before the wake
+    """
+  with_tool(() => {
+    expect run_command("", input: "- the wake\n- the wake:she sits")
+      == run_command("", input: "- the wake\n- the wake: she sits")
+    expect run_command("", input: story) == CommandResult {
+      stdout: """
+        The Wake
+
+        Telling order
+          1. the wake
+          2. the 10:30 train: he leaves: for good (starts earlier)
+          3. the wake: she sits (starts later)
+
+        Story order: the only one that fits
+          [1]   the 10:30 train starts
+          [2]   the 10:30 train ends
+          [3]   the wake starts
+          [4]   the wake ends
+
+        """,
+    }
+  })
+}
+
 test "the picture is saved beside the report, or printed in its place" with scenarios {
   with_tool(() => {
     expect run_command("tale --svg out.svg") == run_command("tale")
