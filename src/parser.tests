@@ -272,7 +272,7 @@ test "a statement is used or refused, whatever its wording, dash, note and place
     text = respelled(edit rng, wording)
     if rng.chance(0.3) {
       dash = pick(edit rng, ["-", "- ", " -\t"])
-      lines.push((dash + text + pick(edit rng, ["", ":", " : page 4"]), true))
+      lines.push((dash + text + pick(edit rng, ["", ":", " : page 4", ":page 4"]), true))
     } else {
       lines.push((text, false))
     }
@@ -306,4 +306,45 @@ test "with names that are made of phrases' words, one is refused just if it's a 
   numbers = List.filled_by(listed.size, index => index + 1)
   expect dashed_statements_in(listed.map(name => "- {name}"))
     == numbers.filter(number => statements.has(listed[number - 1]))
+}
+
+// Text that may stand on either side of a colon. The last two are digits, but not from 0 to 9.
+table Piece | text: Str {
+  letter    | "a"
+  accented  | "é"
+  slash     | "/"
+  zero      | "0"
+  nine      | "9"
+  time      | "10:30"
+  seconds   | "1:2:3"
+  arabic    | "٣"
+  wide      | "３"
+}
+
+fn Piece.is_number(self) -> Bool { self is :zero | :nine | :time | :seconds }
+
+test "however a colon is spaced, it begins a note unless it joins two digits" (rest: List<Piece>) {
+  for last in Piece.all {
+    for first in Piece.all {
+      for colon in [":", ": ", " :", " : ", ":\t", "\u{a0}:"] {
+        name = "act {last.text}"
+        note = ([first] + rest.first_items(3)).map(piece => piece.text).join(": ")
+        story = parse("title{colon}{note}\n- {name}\n- {name}{colon}{first.text}:x:{note}")
+        expect story.title == note
+        if colon == ":" and last.is_number() and first.is_number() {
+          expect story.names == [name, "{name}:{first.text}"]
+          expect story.telling == [Stop { episode: 0 }, Stop { episode: 1, note: "x:{note}" }]
+        } else {
+          expect story.names == [name]
+          expect story.telling
+            == [Stop { episode: 0 }, Stop { episode: 0, note: "{first.text}:x:{note}" }]
+        }
+      }
+    }
+  }
+}
+
+test "a colon at either end of a line has no digit on that side" {
+  expect parse("- act 1\n- act 1:").names == ["act 1"]
+  expect mistakes_in("-:1") == [(1, :unnamed_episode)]
 }
