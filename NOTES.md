@@ -2,7 +2,6 @@
 
 ## Open questions about the spec
 - **Should a dashed line be refused if it's only nearly a statement?** Taken as no, since it may be a fair name. So `- storm befor wreck`, `- strom before wreck` and `- storm ends when wreck` (which doesn't say which edge) all become episodes, though each is refused without its dash. The last could be refused too, at little cost in names.
-- **Does a colon with no space after it begin a note?** Taken as no, so that `the 10:30 train` can be a name. So `- the wake:she sits` is a new episode, and not a return to the wake. The other choice is to cut at any colon that isn't between digits.
 
 ## Rules that must always hold
 1. The bars that I'm shown agree with every statement that I wrote.

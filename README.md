@@ -17,7 +17,7 @@ With no file, it reads standard input. It exits with 0 for a possible story, 1 f
 
     title: The Keeper's Daughter
 
-    # Episodes begin with a dash, in telling order. A note may follow a colon and a space.
+    # Episodes begin with a dash, in telling order. A note may follow a colon.
     - the wake: Mara stands by her father's coffin
     - the storm
     - the wreck
@@ -31,6 +31,8 @@ With no file, it reads standard input. It exits with 0 for a possible story, 1 f
     the letter before the wake
 
 This story returns to the wake, and leaves one thing open: whether the letter was finished before the storm was over. Case and full stops at the ends of words don't matter.
+
+The first colon that doesn't have a digit (0 to 9) directly on both sides ends the name and begins the note, with or without a space. So `the 10:30 train` is a name. Later colons belong to the note. A title's colon needs no space either.
 
 An episode's line is refused if its name, without its note, reads as a statement with a listed episode on each side, whether those are listed above it or below. So `- Mara meets Tom` is a fair name, unless both `Mara` and `Tom` are episodes. Then you have to rename one of the three.
 

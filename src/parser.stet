@@ -93,12 +93,18 @@ fn has_unusual_break(line: Str) -> Bool {
   })
 }
 
-// Only a colon that ends a word counts, so that "the 10:30 train" can be a name.
+// A colon between two digits doesn't count, so that "the 10:30 train" can be a name.
 fn cut_at_colon(text: Str) -> (Str, Str?) {
-  if text.cut_text(": ") is (head, some(rest)) { return (head.trim(), rest) }
-  if text.strip_suffix(":") is some(head) { return (head.trim(), "") }
+  for at, byte in text.bytes {
+    if byte == ':' and not (is_digit_at(text, at - 1) and is_digit_at(text, at + 1)) {
+      return (text[..at].trim(), text[at + 1..].trim())
+    }
+  }
+
   (text.trim(), none)
 }
+
+fn is_digit_at(text: Str, at: Int) -> Bool { text.get(at) is some(byte) and byte.is_digit() }
 
 // Words match whatever their case, and however many full stops they end with.
 fn keys_of(text: Str) -> List<Text> {
@@ -108,8 +114,7 @@ fn keys_of(text: Str) -> List<Text> {
 fn Draft.add_title_or_statement(edit self, line_number: Int, line: Str) {
   (heading, rest) = cut_at_colon(line)
   if heading.equals_no_case_ascii("title") and rest is some(title) {
-    // An episode could be named "title:".
-    if not @readings(keys_of(line)).is_empty() { fail Problem.ambiguous }
+    // This can't be a statement too, since no name has such a colon in it.
     @set_title(title)
   } else {
     @add_statement(line_number, line)

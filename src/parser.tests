@@ -64,7 +64,9 @@ test "a statement with two readings is refused" {
 }
 
 test "a statement isn't mistaken for the title" {
-  expect mistakes_in("title: before b\n- title::\n- b") == [(1, :ambiguous)]
+  story = parse("title: before b\n- title::\n- b")
+  expect story.title == "before b" and story.names == ["title", "b"]
+  expect parse("title before b\n- title\n- b").statements.size == 1
   expect parse("title: a before b\n- a\n- b").title == "a before b"
 }
 
