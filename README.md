@@ -83,8 +83,9 @@ Only tested:
 - Reading the text. Generated stories are written in all the wordings above, and have to read back line for line. A line with two readings has to be refused, and so does a statement with a dash.
 - The report. Its telling order, turns, story order, open orders and circles are read back from its words.
 - The picture. Its stops, turns, links, badges, bars, rows, caps, fades, dotted lines, questions and rings are read back from the finished SVG.
+- The style sheet. Each rule that could reach a shape is compared with a short list of those that leave the fades, caps, links and dotted lines plain to see.
 - Saving the picture never replaces a story that begins with `<svg `, and does replace an earlier picture. The trial save takes no ordinary file for a stream.
 
-The tests compare with two slow models. One tries all 23,917 ways to time four episodes. The other deduces what follows in stories of up to fourteen, and is itself tested against the first. No test renders the SVG, so its style sheet isn't checked, and the widths of its text are estimates.
+The tests compare with two slow models. One tries all 23,917 ways to time four episodes. The other deduces what follows in stories of up to fourteen, and is itself tested against the first. No test renders the SVG, and the widths of its text are estimates.
 
 There's no limit on a story's size, but time and memory grow roughly with its square. A thousand episodes take about a tenth of a second, and five thousand took up to 7 seconds and 700 MB.

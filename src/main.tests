@@ -151,6 +151,27 @@ test "the picture is saved beside the report, or printed in its place" with scen
   })
 }
 
+test "two unrelated episodes are reported as open, and drawn with no sharp edge" with scenarios {
+  with_tool(() => {
+    expect run_command("--svg out.svg", input: "- wake\n- storm\n") == CommandResult {
+      stdout: """
+        Telling order
+          1. wake
+          2. storm (earlier or later?)
+
+        Story order: one of several that fit, with ? on whatever is left open
+          [1] ? wake starts (in any order with [2, 4])
+          [2] ? storm starts (in any order with [1, 3])
+          [3] ? wake ends (in any order with [2, 4])
+          [4] ? storm ends (in any order with [1, 3])
+
+        """,
+    }
+
+    expect read_file("out.svg") is some(svg) and not svg.contains("class=\"firm")
+  })
+}
+
 test "the picture never replaces the story" with scenarios {
   with_tool(() => {
     expect run_command("tale --svg ./tale") == refusal("the picture would overwrite a story")
