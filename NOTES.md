@@ -1,7 +1,7 @@
 # Notes
 
 ## Open questions about the spec
-- **Should a dashed line be refused if it's only nearly a statement?** Taken as no, since it may be a fair name. So `- storm befor wreck`, `- strom before wreck` and `- storm ends when wreck` (which doesn't say which edge) all become episodes, though each is refused without its dash. The last could be refused too, at little cost in names.
+None.
 
 ## Rules that must always hold
 1. The bars that I'm shown agree with every statement that I wrote.
@@ -13,6 +13,10 @@
 7. No line of my story is skipped or guessed at. If it can't be read in exactly one way, I'm told which line it is.
 8. Saving a picture never destroys a file of mine that isn't a picture.
 9. A line that reads as a statement about my episodes is either used as one or refused. It never silently becomes an episode.
+10. I'm told yes or no just when my statements force it, and the statements cited force it by themselves, with none to spare.
+11. A trial reading gives the orders and conflicts that editing my story would, and nothing printed or drawn from it can pass for the story as written.
+
+In a trial reading, "my statements" are those that aren't set aside, and the suppositions.
 
 ## Other rules
 - Every episode takes some time: it starts before it ends.
@@ -24,12 +28,17 @@
 - A name can't begin with `#` or `-`, and a comment takes a whole line.
 - A line ends with LF or CR LF. One with any other line break among its words (a lone CR, a vertical tab, a form feed, U+0085, U+2028 or U+2029) is refused, even if it's a comment.
 - Case follows Unicode's default rules. So `Maße` and `Masse` are one name, and the Turkish `IŞIK` and `ışık` are two.
+- Two names that differ only in their apostrophes are one episode, which is shown as it was first listed.
 - A statement may come above the episodes that it names. A name may contain a phrase's words, unless a statement then has two readings, or the name itself reads as one.
+- A dashed line that's only nearly a statement, such as `- storm befor wreck` or `- storm ends when wreck`, is an episode.
 - A name that's refused because it reads as a statement still counts as listed, when the other lines are checked.
 - `A ends when B` and the like are refused, since they don't say which edge of B is meant.
 - A story needs at least one episode, and has at most one title.
 - The circles that are shown share no statement, and the story is possible without all of their statements. So mending one circle may bring another to light.
 - An impossible story still gets its reader's line, with the episodes that are on no circle dimmed.
 - The picture asks at most eight of the open questions, those whose edges are closest in the drawn order, and says how many there are.
-- The file that `--svg` names is checked before the story is read for mistakes. One that can't be read exits with 3, and so does one that can't be written, unless it reads as a story.
+- A question or a supposition is one line. One with any line break among its words, even a plain one, is refused, and so is one that's blank, a comment, a title or an episode.
+- Faulty options are reported in this order: `--ask` with `--svg -`, the lines to set aside, the suppositions, and the questions. A `--without` that isn't a number is reported among them.
+- In the picture of a trial reading, the SVG's own title, which a browser shows on its tab, ends with "(trial reading)".
+- The file that `--svg` names is checked before the story and the other options are read for mistakes. One that can't be read exits with 3, and so does one that can't be written, unless it reads as a story.
 - `--svg /dev/stdout` prints both the picture and the report, even into a file that isn't a picture, since that only adds to it. Through a link of your own to /dev/stdout, such a file is left alone, with exit code 3.
