@@ -25,7 +25,7 @@ With no file, it reads standard input. It exits with 0 for a possible story, 1 f
     - the wake: she sits with him until morning
 
     # Every other line is a statement, and has no dash.
-    the wreck during the storm
+    the wreck during the storm: p. 2, "the reef took him"
     the letter starts when the wreck ends
     the storm before the wake
     the letter before the wake
@@ -33,6 +33,8 @@ With no file, it reads standard input. It exits with 0 for a possible story, 1 f
 This story returns to the wake, and leaves one thing open: whether the letter was finished before the storm was over. Case and full stops at the ends of words don't matter.
 
 The first colon that doesn't have a digit (0 to 9) directly on both sides ends the name and begins the note, with or without a space. So `the 10:30 train` is a name. Later colons belong to the note. A title's colon needs no space either.
+
+A statement may end with its evidence, such as a quotation or a page, after a colon by the same rule. That changes no meaning, and is shown wherever the statement is quoted.
 
 An episode's line is refused if its name, without its note, reads as a statement with a listed episode on each side, whether those are listed above it or below. So `- Mara meets Tom` is a fair name, unless both `Mara` and `Tom` are episodes. Then you have to rename one of the three.
 

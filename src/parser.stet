@@ -170,9 +170,16 @@ fn Draft.readings(self, keys: [Text]) -> List<(Episode, Relation, Episode)> {
   })
 }
 
-fn Draft.add_statement(edit self, line_number: Int, text: Str) {
-  match @readings(keys_of(text)) {
-    [] => fail @why_unreadable(text)
+fn Draft.add_statement(edit self, line_number: Int, line: Str) {
+  (words, rest) = cut_at_colon(line)
+  text: Text = if rest is some(evidence) and not evidence.is_empty() {
+    "{words}: {evidence}"
+  } else {
+    words
+  }
+
+  match @readings(keys_of(words)) {
+    [] => fail @why_unreadable(words)
     [(subject, relation, object)] =>
       @story.statements.push(Statement { subject, relation, object, line_number, text })
     else => fail Problem.ambiguous

@@ -350,3 +350,25 @@ test "a colon at either end of a line has no digit on that side" {
   expect parse("- act 1\n- act 1:").names == ["act 1"]
   expect mistakes_in("-:1") == [(1, :unnamed_episode)]
 }
+
+test "evidence changes no meaning, and is quoted after a colon and a space" {
+  (colon, evidence) = (each(":", ": ", " : "), each("p. 5", "b before a", "at 10:30: \"so\".", ""))
+  for relation in tales.every_relation {
+    for words in wordings("a", relation, "b") {
+      [plain] = parse("- a\n- b\n{words}").statements else panic("there's one statement")
+      text = if evidence.is_empty() { words } else { "{words}: {evidence}" }
+      expect parse("- a\n- b\n{words}{colon}{evidence}").statements == [Statement { ..plain, text }]
+    }
+  }
+}
+
+test "a colon between two digits doesn't begin the evidence" {
+  story = parse("- a\n- act 1\n- act 1:2\na before act 1:2\na before act 1 :2")
+  expect story.statements.map(said => (said.object, said.text))
+    == [(2, "a before act 1:2"), (1, "a before act 1: 2")]
+}
+
+test "a mistake is looked for in the statement, and not in its evidence" {
+  expect mistakes_in("- a\n- b\na before duel: p. 4\na ends when b: ends\nnote: a before b")
+    == [(3, :unknown_episode("duel")), (4, :missing_edge), (5, :no_phrase)]
+}

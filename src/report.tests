@@ -65,6 +65,11 @@ test "a conflict is explained in place of an order" {
     """
 }
 
+test "a conflict quotes its statements' evidence" {
+  expect report_on("- a; - b; a before b:p. 2; b before a:")
+    .contains("\n  line 3: a before b: p. 2\n  line 4: b before a\n")
+}
+
 test "runs of places are shortened" { expect labels([0, 2, 3, 4, 6, 7]) == "[1, 3-5, 7-8]" }
 
 test "a name can't send codes to the terminal" {

@@ -12,7 +12,7 @@ pub data Statement {
   relation: Relation,
   object: Episode,
   line_number: Int,
-  text: Text,
+  text: Text,  // as it's quoted, with any evidence
 }
 
 pub data Story { title: Text?, names: List<Text>, telling: List<Stop>, statements: List<Statement> }

@@ -148,6 +148,12 @@ test "an impossible story shows its circles, and no bars" {
   expect groups(svg, "stop bystander").map(stop => name_in(stop)) == ["d"]
 }
 
+test "a ring's statements are quoted with their evidence" {
+  svg = picture_of(story_from("- a; - b; a before b:p. 2; b before a:"))
+  expect groups(svg, "statement").map(group => texts_in(group, "<text"))
+    == [["line 3", "a before b: p. 2"], ["line 4", "b before a"]]
+}
+
 type LargeEpisode = Int where 0 <= it < 16
 
 // These stories are too large for the model, but each is true of a timing that it was made from.
