@@ -30,7 +30,7 @@ With no file, it reads standard input. It exits with 0 for a possible story, 1 f
     the storm before the wake
     the letter before the wake
 
-This story returns to the wake, and leaves one thing open: whether the letter was finished before the storm was over. Case and full stops at the ends of words don't matter.
+This story returns to the wake, and leaves one thing open: whether the letter was finished before the storm was over. Case and full stops at the ends of words don't matter, and the apostrophes ’ and ‘ match '.
 
 The first colon that doesn't have a digit (0 to 9) directly on both sides ends the name and begins the note, with or without a space. So `the 10:30 train` is a name. Later colons belong to the note. A title's colon needs no space either.
 

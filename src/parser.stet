@@ -106,9 +106,10 @@ fn cut_at_colon(text: Str) -> (Str, Str?) {
 
 fn is_digit_at(text: Str, at: Int) -> Bool { text.get(at) is some(byte) and byte.is_digit() }
 
-// Words match whatever their case, and however many full stops they end with.
+// Words match whatever their case or apostrophes, and however many full stops they end with.
 fn keys_of(text: Str) -> List<Text> {
-  text.words().map(word => unicode.name_key(word.trim_end_chars(".")))
+  straight = text.replace("’", "'").replace("‘", "'")
+  straight.words().map(word => unicode.name_key(word.trim_end_chars(".")))
 }
 
 fn Draft.add_title_or_statement(edit self, line_number: Int, line: Str) {

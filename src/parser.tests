@@ -45,6 +45,16 @@ test "a name that trails off is the same name" {
   expect mistakes_in("- dawn\ndawn after the wait...") == [(2, :unknown_episode("the wait"))]
 }
 
+test "the three apostrophes match each other, and each is shown as it was written" {
+  (listed, used) = (each("'", "’", "‘"), each("'", "’", "‘"))
+  (name, again) = ("Tom{listed}s fo{listed}c{listed}sle", "Tom{used}s fo{used}c{used}sle")
+  story = parse("- {name}\n- dawn\n- {again}\ndawn after {again}")
+  expect story.names == [name, "dawn"]
+  expect story.statements.map(said => (said.object, said.text)) == [(0, "dawn after {again}")]
+  expect mistakes_in("- {name}\n- dawn\n- dawn after {again}\ndawn after Mara{used}s")
+    == [(3, :dashed_statement), (4, :unknown_episode("Mara{used}s"))]
+}
+
 test "the telling keeps its order, and can return to an episode" {
   story =
     parse("\u{feff}Title: Tide\r\n# a comment\n- wake: rain: again\n\n- the 10:30 train\n-Wake:")
