@@ -1,7 +1,7 @@
 import ./deduction
 import ./model { Saying }
 import ./parser
-import ./story { Statement }
+import ./story { Source, Statement }
 import ./tales
 
 fn blamed_in(statements: Str) -> List<List<Text>> {
@@ -33,18 +33,18 @@ test "a statement on the first circle found is let off if the others conflict wi
 }
 
 fn check_circles(story: Story, is_possible: fn([Statement]) -> Bool) {
-  var blamed = List<Int>()
+  var blamed = List<Source>()
   for circle in find(story) {
     statements = circle.statements().map(index => story.statements[index])
     expect not is_possible(statements)
     for spared in statements {
       expect is_possible(statements.filter(statement => statement != spared))
-      expect not blamed.has(spared.line_number)
-      blamed.push(spared.line_number)
+      expect not blamed.has(spared.source)
+      blamed.push(spared.source)
     }
   }
 
-  expect is_possible(story.statements.filter(statement => not blamed.has(statement.line_number)))
+  expect is_possible(story.statements.filter(statement => not blamed.has(statement.source)))
 }
 
 test "each circle conflicts and needs all its statements, and the rest are possible" (

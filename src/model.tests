@@ -54,7 +54,7 @@ pub fn story_of(sayings: [Saying]) -> Story {
     telling: List.filled_by(episode_count, episode => Stop { episode }),
     statements: List.filled_by(sayings.size, index => {
       Saying { subject, relation, object } = sayings[index]
-      Statement { subject, relation, object, line_number: index + 1, text: "saying {index + 1}" }
+      Statement { subject, relation, object, source: :line(index + 1), text: "saying {index + 1}" }
     }),
   }
 }

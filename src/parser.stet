@@ -181,8 +181,13 @@ fn Draft.add_statement(edit self, line_number: Int, line: Str) {
 
   match @readings(keys_of(words)) {
     [] => fail @why_unreadable(words)
-    [(subject, relation, object)] =>
-      @story.statements.push(Statement { subject, relation, object, line_number, text })
+    [(subject, relation, object)] => @story.statements.push(Statement {
+      subject,
+      relation,
+      object,
+      source: :line(line_number),
+      text,
+    })
     else => fail Problem.ambiguous
   }
 }

@@ -4,7 +4,7 @@ import ./tales
 
 fn relation_in(statement: Str) -> Relation {
   [only] = parse("- a\n- b\n{statement}").statements else panic("there's one statement")
-  expect only.subject == 0 and only.object == 1 and only.line_number == 3
+  expect only.subject == 0 and only.object == 1 and only.source == :line(3)
   only.relation
 }
 
@@ -195,7 +195,7 @@ test "a written story reads back whole, however its lines are mixed and spaced" 
       var text = pick(edit rng, wordings(a, statement.relation, b)) + pick(edit rng, ["", "."])
       if rng.chance(0.3) { text = text.upper_ascii() }
       lines.push(text.replace(" ", pick(edit rng, [" ", "  ", "\t", "\u{a0}"])))
-      statements.push(Statement { ..statement, line_number: lines.size, text })
+      statements.push(Statement { ..statement, source: :line(lines.size), text })
     }
   }
 

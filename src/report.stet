@@ -112,11 +112,7 @@ pub fn conflict_heading(circle: Circle) -> Text {
 
 fn conflict(story: Story, circle: Circle) -> List<Text> {
   var lines: List<Text> = [conflict_heading(circle)]
-  for index in circle.statements() {
-    statement = story.statements[index]
-    lines.push("  line {statement.line_number}: {statement.text}")
-  }
-
+  for index in circle.statements() { lines.push("  {story.statements[index].citation()}") }
   lines.push("because time would run in a circle:")
   lines + circle.steps.map(step => "  {explain(story, step)}")
 }
@@ -132,5 +128,5 @@ pub fn step_words(step: Step) -> Text {
 
 pub fn step_source(story: Story, step: Step) -> Text {
   index = step.statement else return "it takes time"
-  "line {story.statements[index].line_number}"
+  story.statements[index].source.label()
 }

@@ -182,7 +182,7 @@ fn read_circle(story: Story, lines: [Text]) -> ShownCircle {
 }
 
 test "the report's conflicts are real, and each step says what its line does" (seed: u64) {
-  story = tales.doubtful(seed)
+  story = each(tales.doubtful(seed), tales.supposing(seed))
   if deduction.deduce(story.names.size, story.statements).is_possible() { return }
   wording.check_conflicts(story, sections_of(story)[1..].map(lines => read_circle(story, lines)))
 }

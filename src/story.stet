@@ -7,13 +7,25 @@ pub type Episode = Size
 // One place on the page where the reader meets an episode.
 pub data Stop { episode: Episode, note: Text = "" }
 
+// Where a statement was given. Each kind is numbered from 1.
+pub type Source = line(Int) | supposition(Int)
+
+pub fn Source.label(self) -> Text {
+  match self {
+    :line(number) => "line {number}"
+    :supposition(number) => "supposition {number}"
+  }
+}
+
 pub data Statement {
   subject: Episode,
   relation: Relation,
   object: Episode,
-  line_number: Int,
+  source: Source,
   text: Text,  // as it's quoted, with any evidence
 }
+
+pub fn Statement.citation(self) -> Text { "{@source.label()}: {@text}" }
 
 pub data Story { title: Text?, names: List<Text>, telling: List<Stop>, statements: List<Statement> }
 

@@ -50,6 +50,17 @@ pub fn possible(seed: u64) -> Story { with_lies(seed, 0) }
 // A few statements are false of the hidden timing, so most of these stories are impossible.
 pub fn doubtful(seed: u64) -> Story { with_lies(seed, 3) }
 
+// A doubtful story whose last few statements are suppositions.
+pub fn supposing(seed: u64) -> Story {
+  var story = doubtful(seed), rng = random.new(~seed)
+  first = rng.below(story.statements.size)
+  for index in first..story.statements.size {
+    story.statements[index].source = :supposition(index - first + 1)
+  }
+
+  story
+}
+
 fn with_lies(seed: u64, lie_count: Size) -> Story {
   var rng = random.new(seed)
   count = rng.between(1, names.size)
@@ -73,7 +84,7 @@ fn with_lies(seed: u64, lie_count: Size) -> Story {
   statements = List.filled_by(sayings.size, index => {
     (subject, relation, object) = sayings[index]
     text = "saying {index} of {names[subject]} and {names[object]}"
-    Statement { subject, relation, object, line_number: 20 + 2 * index, text }
+    Statement { subject, relation, object, source: :line(20 + 2 * index), text }
   })
 
   Story {

@@ -1,7 +1,7 @@
 // What a reader takes the words of the report and the picture to mean. Nothing here may come from
 // report.stet, or a slip in its wording would change both sides of a test.
 import ./deduction { Deduction, deduce }
-import ./story { Edge, Statement, Story, end_of, start_of }
+import ./story { Edge, Source, Statement, Story, end_of, start_of }
 
 // Reads words such as "the storm ends".
 pub fn edge_called(story: Story, words: Str) -> Edge {
@@ -71,8 +71,16 @@ fn is_possible(story: Story, statements: [Statement]) -> Bool {
 }
 
 fn statement_at(story: Story, label: Str) -> Statement {
-  story.statements.first_where(statement => "line {statement.line_number}" == label)
-    else panic("a label names a statement's line")
+  (kind, some(digits)) = label.cut(' ') else panic("a label is a word and a number")
+  number = digits.to_int() else panic("a label ends with a number")
+  source: Source = match kind {
+    "line" => :line(number)
+    "supposition" => :supposition(number)
+    else => panic("a label names a line or a supposition")
+  }
+
+  story.statements.first_where(statement => statement.source == source)
+    else panic("a label names a statement")
 }
 
 // The steps come back to where they began, and each says just what its source does.

@@ -170,7 +170,7 @@ test "a larger story's sharp edges agree with how it really happened" (
   var story = story_from(List.filled_by(16, episode => "- e{episode}").join("; "))
   for (subject, relation) in sayings {
     for object in 0..16 {
-      statement = Statement { subject, relation, object, line_number: 0, text: "" }
+      statement = Statement { subject, relation, object, source: :line(0), text: "" }
       if statement.holds(truth) { story.statements.push(statement) }
     }
   }
@@ -189,7 +189,7 @@ test "a larger story's sharp edges agree with how it really happened" (
       subject: a.episode,
       relation,
       object: b.episode,
-      line_number: 0,
+      source: :line(0),
       text: "",
     })
   }
@@ -443,7 +443,7 @@ fn read_circle(story: Story, box: Str) -> ShownCircle {
 }
 
 test "the rings are real conflicts, and each step says what its line does" (seed: u64) {
-  story = tales.doubtful(seed)
+  story = each(tales.doubtful(seed), tales.supposing(seed))
   svg = picture_of(story)
   circles = conflict_boxes(svg).map(box => read_circle(story, box))
   wording.check_conflicts(story, circles)
@@ -453,6 +453,13 @@ test "the rings are real conflicts, and each step says what its line does" (seed
   for position, stop in groups(svg, "stop") {
     is_dimmed = stop.starts_with("<g class=\"stop bystander\"")
     expect is_dimmed == not (circles.is_empty() or involved.has(story.telling[position].episode))
+  }
+}
+
+test "a statement's words begin to the right of its label" (seed: u64) {
+  for group in groups(picture_of(tales.supposing(seed)), "statement") {
+    label_end = number(group, "text class", "x") + lettering.width(texts_in(group, "<text")[0], 13)
+    expect label_end < number(group.cut_text("</text>").1 else "", "text", "x")
   }
 }
 

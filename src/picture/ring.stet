@@ -3,7 +3,7 @@ import markup
 import math { pi }
 import ../circles { Circle, Step }
 import ../report
-import ../story { Edge, Story }
+import ../story { Edge, Source, Story }
 import ./canvas { Panel, margin }
 import ./lettering
 
@@ -58,21 +58,28 @@ fn draw_statements(story: Story, circle: Circle, top: Int) -> Panel {
     <text class="remark" x="{x}" y="{top + 56}">Time would run in a circle.</text>
 
     """
-  for index in circle.statements() {
-    statement = story.statements[index]
+  statements = circle.statements().map(index => story.statements[index])
+  indent = statements.map(statement => room_for(statement.source)).max()
+    else panic("a circle has a statement")
+  for statement in statements {
     y += 10
     var lines: List<Html> = [
-      "<text class=\"alarm\" x=\"{x}\" y=\"{y + 18}\">line {statement.line_number}</text>",
+      "<text class=\"alarm\" x=\"{x}\" y=\"{y + 18}\">{statement.source.label()}</text>",
     ]
-    for line in lettering.wrap(statement.text, 13, list_width - 64) {
+    for line in lettering.wrap(statement.text, 13, list_width - indent) {
       y += 18
-      lines.push("<text x=\"{x + 64}\" y=\"{y}\">{line}</text>")
+      lines.push("<text x=\"{x + indent}\" y=\"{y}\">{line}</text>")
     }
 
     drawing.add("<g class=\"statement\">{lines}</g>\n")
   }
 
   Panel { drawing, bottom: y }
+}
+
+// The width of the column that a statement's label needs.
+fn room_for(source: Source) -> Int {
+  if source is :line(_) { 64 } else { lettering.width(source.label(), 13) + 8 }
 }
 
 // `part` is how far around the ring to go, from 0 to 1, clockwise from the top.
