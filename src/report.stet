@@ -3,13 +3,14 @@ import printf
 import ./chronology { Chronology, Verdict }
 import ./circles { Circle, Step }
 import ./precedence { Order }
-import ./story { Story }
+import ./story { Change, Story }
 
 pub fn write(story: Story, verdict: Verdict) -> Text {
   proved require verdict.is_about(story)
 
   var sections = List<List<Text>>()
   if story.title is some(title) { sections.push([title]) }
+  if not story.changes.is_empty() { sections.push(trial_reading(story)) }
   sections.push(telling_order(story, verdict))
   match verdict {
     :possible(chronology) => sections.push(story_order(chronology))
@@ -20,6 +21,20 @@ pub fn write(story: Story, verdict: Verdict) -> Text {
   paragraphs =
     sections.map(lines => lines.map(line => printf.replace_control_chars(line)).join("\n"))
   paragraphs.join("\n\n") + "\n"
+}
+
+pub const trial_heading = "Trial reading"
+
+pub fn change_words(change: Change) -> Text {
+  match change {
+    :set_aside(statement) => "without {statement.citation()}"
+    :supposed(statement) => statement.citation()
+  }
+}
+
+fn trial_reading(story: Story) -> List<Text> {
+  heading: Text = trial_heading
+  [heading] + story.changes.map(change => "  {change_words(change)}")
 }
 
 pub table turn_words(turn: Order) -> Str {

@@ -1,8 +1,9 @@
 import ./chronology
 import ./deduction { Deduction }
 import ./samples { story_from }
-import ./story { Edge }
+import ./story { Edge, Statement }
 import ./tales
+import ./trial
 import ./wording { ShownCircle, ShownStep, edge_called }
 
 fn report_on(lines: Str) -> Text {
@@ -68,6 +69,22 @@ test "a conflict is explained in place of an order" {
 test "a conflict quotes its statements' evidence" {
   expect report_on("- a; - b; a before b:p. 2; b before a:")
     .contains("\n  line 3: a before b: p. 2\n  line 4: b before a\n")
+}
+
+test "a trial reading says so first, after any title" {
+  var story = story_from("title: Tide; - a; - b; a before b: p. 2; b before a")
+  guess = Statement { ..story.statements[1], source: :supposition(1) }
+  story = trial.reading(story, Set.of([story.statements[0].source]), [guess])
+  expect write(story, chronology.judge(story)).starts_with("""
+    Tide
+
+    Trial reading
+      without line 4: a before b: p. 2
+      supposition 1: b before a
+
+    Telling order
+
+    """)
 }
 
 test "runs of places are shortened" { expect labels([0, 2, 3, 4, 6, 7]) == "[1, 3-5, 7-8]" }
@@ -184,5 +201,6 @@ fn read_circle(story: Story, lines: [Text]) -> ShownCircle {
 test "the report's conflicts are real, and each step says what its line does" (seed: u64) {
   story = each(tales.doubtful(seed), tales.supposing(seed))
   if deduction.deduce(story.names.size, story.statements).is_possible() { return }
-  wording.check_conflicts(story, sections_of(story)[1..].map(lines => read_circle(story, lines)))
+  conflicts = sections_of(story)[if story.changes.is_empty() { 1 } else { 2 }..]
+  wording.check_conflicts(story, conflicts.map(lines => read_circle(story, lines)))
 }

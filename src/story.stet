@@ -27,7 +27,16 @@ pub data Statement {
 
 pub fn Statement.citation(self) -> Text { "{@source.label()}: {@text}" }
 
-pub data Story { title: Text?, names: List<Text>, telling: List<Stop>, statements: List<Statement> }
+// One way in which a trial reading differs from the story as written.
+pub type Change = set_aside(Statement) | supposed(Statement)
+
+pub data Story {
+  title: Text?,
+  names: List<Text>,
+  telling: List<Stop>,
+  statements: List<Statement>,
+  changes: List<Change> = [],  // Only a trial reading has any, and `statements` reflects them.
+}
 
 // The beginning or the ending of an episode.
 pub data Edge { episode: Episode, side: Side }

@@ -2,6 +2,7 @@
 import random { Rng }
 import ./relations { Comparison, Relation, Side, Span }
 import ./story { Episode, Statement, Stop, Story }
+import ./trial
 
 // Some are long enough to wrap, and there are more of them than the picture has colors.
 const names: List<Text> = [
@@ -50,15 +51,14 @@ pub fn possible(seed: u64) -> Story { with_lies(seed, 0) }
 // A few statements are false of the hidden timing, so most of these stories are impossible.
 pub fn doubtful(seed: u64) -> Story { with_lies(seed, 3) }
 
-// A doubtful story whose last few statements are suppositions.
+// A trial reading of a doubtful story, whose last few statements are only supposed.
 pub fn supposing(seed: u64) -> Story {
   var story = doubtful(seed), rng = random.new(~seed)
-  first = rng.below(story.statements.size)
-  for index in first..story.statements.size {
-    story.statements[index].source = :supposition(index - first + 1)
-  }
-
-  story
+  last = story.statements.split_off(rng.below(story.statements.size))
+  suppositions =
+    List.filled_by(last.size, i => Statement { ..last[i], source: :supposition(i + 1) })
+  without = story.statements.map(said => said.source).filter(_ => rng.chance(0.1))
+  trial.reading(story, Set.of(without), suppositions)
 }
 
 fn with_lies(seed: u64, lie_count: Size) -> Story {

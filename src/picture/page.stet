@@ -1,6 +1,7 @@
 // The whole picture of a story, as an SVG file.
 import markup
 import ../chronology { Verdict }
+import ../report
 import ../story { Story }
 import ./canvas { Panel, margin }
 import ./layout
@@ -20,6 +21,7 @@ pub fn draw(story: Story, verdict: Verdict) -> Text {
   if verdict is :possible(chronology) { width = max(width, layout.min_width(chronology)) }
 
   var panels: List<Panel> = [draw_title(story, width)]
+  if not story.changes.is_empty() { panels.push(draw_trial(story, bottom_of(panels), width)) }
   panels.push(readers_line.draw(story, verdict, bottom_of(panels), width))
   match verdict {
     :possible(chronology) => {
@@ -46,11 +48,35 @@ fn draw_title(story: Story, width: Int) -> Panel {
   Panel { drawing, bottom: y + 8 }
 }
 
+// However wide the picture is, these lines keep to its left, so they can be read without scrolling.
+fn draw_trial(story: Story, top: Int, width: Int) -> Panel {
+  (box_top, x, hang) = (top + 14, margin + 24, 16)
+  var y = box_top + 34, changes = List<Html>()
+  for change in story.changes {
+    var lines = List<Html>()
+    for index, line in lettering.wrap(report.change_words(change), 13, min_width - 2 * x - hang) {
+      y += 20
+      lines.push("<text x=\"{if index == 0 { x } else { x + hang }}\" y=\"{y}\">{line}</text>")
+    }
+
+    changes.push("<g class=\"change\">{lines}</g>\n")
+  }
+
+  bottom = y + 18
+  drawing: Html = """
+    <rect class="trial" x="{margin}" y="{box_top}" width="{width - 2 * margin}" height="{bottom - box_top}" rx="10" fill="#fdf0c4" stroke="#7d5f00"/>
+    <text class="heading" x="{x}" y="{box_top + 30}">{report.trial_heading}</text>
+    {changes}
+    """
+  Panel { drawing, bottom }
+}
+
 fn frame(story: Story, width: Int, panels: [Panel]) -> Text {
   height = bottom_of(panels) + margin
+  caveat: Text = if story.changes.is_empty() { "" } else { " (trial reading)" }
   document: Html = """
     <svg xmlns="http://www.w3.org/2000/svg" width="{width}" height="{height}" viewBox="0 0 {width} {height}">
-    <title>{story.title else "A story's chronology"}</title>
+    <title>{story.title else "A story's chronology"}{caveat}</title>
     {style}<rect width="{width}" height="{height}" fill="#fbf8f1"/>
     {panels.map(panel => panel.drawing)}</svg>
 

@@ -496,3 +496,39 @@ test "on a ring, each step lies between its two edges, and points to the second"
     expect every i in 1..bearings.size { bearings[i - 1] < bearings[i] }
   }
 }
+
+// The baseline of each piece of text in a part of the picture.
+fn baselines_in(part: Str) -> List<Int> {
+  part.split_text("<text").list()[1..].map(rest => number("<text{rest}", "text", "y"))
+}
+
+test "a trial reading's changes are shown whole, between the title and all the rest" (seed: u64) {
+  var story = tales.supposing(seed)
+  story.title = "The Tide ".repeat(each(1, 20)).trim()
+  evidence = each("p. 2", "the reef took him and ".repeat(30).trim(), "W".repeat(300))
+  story.changes.push(:set_aside(Statement { ..tales.doubtful(seed).statements[0], text: evidence }))
+  svg = picture_of(story)
+  (above, some(rest)) = svg.cut_text("<rect class=\"trial\"") else panic("it has a box")
+  (box, some(below)) = rest.cut_text("<text x=\"40\"") else panic("the reader's line follows")
+  expect texts_in(box, "<text class=\"heading\"") == ["Trial reading"]
+  expect between(above, "<title>", "</title>").ends_with("Tide (trial reading)")
+
+  // A line may be broken inside a word that's too long for it.
+  expect groups(box, "change").map(group => texts_in(group, "<text").join("").replace(" ", ""))
+    == story.changes.map(change => report.change_words(change).replace(" ", ""))
+
+  top = number(svg, "rect class=\"trial\"", "y")
+  bottom = top + number(svg, "rect class=\"trial\"", "height")
+  ys = [top] + baselines_in(box)
+  expect every i in 1..ys.size { ys[i - 1] + 16 <= ys[i] < bottom }
+  expect baselines_in(above).max() is some(y) and y + 8 < top < y + 40
+  expect baselines_in("<text{below.cut_text("<g transform").0}").all(y => bottom + 16 <= y)
+  for text in box.split_text("<text").list()[1..] {
+    right = number("<text{text}", "text", "x") + lettering.width(between(text, ">", "<"), 13)
+    expect right < min(number(svg, "svg", "width"), 1000) - margin
+  }
+}
+
+test "the story as written isn't called a trial reading" (seed: u64) {
+  expect not picture_of(tales.doubtful(seed)).lower_ascii().contains("trial reading")
+}

@@ -146,6 +146,26 @@ test "the style sheet hides no fade, cap, link or dotted line" (seed: u64) {
   for svg in samples() + [picture_of(tales.possible(seed))] { check_sheet(svg) }
 }
 
+fn check_trial(svg: Str) {
+  for said in declarations_in(svg) {
+    for (name, class) in [("rect", "trial"), ("g", "change"), ("text", "heading"), ("text", "")] {
+      element = Element { name, classes: [class] }
+      if said.selectors.split(',').any(selector => may_match(selector, element))
+          and (not is_harmless(element, said.property, said.value)
+            or (said.property == "fill" and not is_dark(said.value))) {
+        fail Fault.harmful(said, element)
+      }
+    }
+  }
+}
+
+test "the style sheet leaves a trial reading's heading and lines legible" {
+  check_trial(picture_of(tales.supposing(0)))
+
+  rule = each(`.change { display: none }`, `.change text { fill: #fff }`, `.trial { fill: #000 }`)
+  expect check_trial(with_rule(rule)) fails :harmful(_, _)
+}
+
 // The rest of these tests try the check itself, on edited sheets.
 
 fn with_rule(rule: Str) -> Text { samples()[1].replace("</style>", "{rule}\n</style>") }
