@@ -38,7 +38,7 @@ In a trial reading, "my statements" are those that aren't set aside, and the sup
 - An impossible story still gets its reader's line, with the episodes that are on no circle dimmed.
 - The picture asks at most eight of the open questions, those whose edges are closest in the drawn order, and says how many there are.
 - A question or a supposition is one line. One with any line break among its words, even a plain one, is refused, and so is one that's blank, a comment, a title or an episode.
-- Faulty options are reported in this order: `--ask` with `--svg -`, the lines to set aside, the suppositions, and the questions. A `--without` that isn't a number is reported among them.
+- Faulty options are reported in this order: `--ask` with `--svg -`, the lines to set aside, the suppositions, and the questions, each as given. A `--without` that isn't a number is reported among them.
 - In the picture of a trial reading, the SVG's own title, which a browser shows on its tab, ends with "(trial reading)".
 - The file that `--svg` names is checked before the story and the other options are read for mistakes. One that can't be read exits with 3, and so does one that can't be written, unless it reads as a story.
 - `--svg /dev/stdout` prints both the picture and the report, even into a file that isn't a picture, since that only adds to it. Through a link of your own to /dev/stdout, such a file is left alone, with exit code 3.

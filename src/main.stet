@@ -5,6 +5,7 @@ import ./chronology { Verdict }
 import ./parser
 import ./picture/page
 import ./report
+import ./request { Request }
 import ./story { Story }
 
 // Works out what happened when in a story, from statements such as "the wreck during the storm".
@@ -12,9 +13,13 @@ import ./story { Story }
 data Options {
   file: cli.FileOrDash?,
   svg: cli.FileOrDash?,  // save the picture too, or with -, print it in place of the report
+  without: List<Text>,   // set aside the statement on this line
+  suppose: List<Text>,   // add a statement, as if at the story's end
 }
 
-Options is cli.Cli { file as "FILE", svg as "--svg OUT" }
+Options is cli.Cli {
+  file as "FILE", svg as "--svg OUT", without as "--without LINE", suppose as "--suppose STATEMENT"
+}
 
 table Exit    | code: u8 {
   possible    | 0
@@ -119,7 +124,13 @@ fn main() -> u8 {
   }
 
   text = bytes.utf8() else return complain(:bad_input, "the story isn't UTF-8 text")
-  story = parser.parse(text) catch unreadable { return refuse(unreadable) }
+  written = parser.parse(text) catch unreadable { return refuse(unreadable) }
+  wanted = Request { without: options.without, suppositions: options.suppose }
+  story = wanted.apply(written) catch faulty {
+    for message in faulty.messages { _ = complain(:bad_input, message) }
+    return Exit.bad_input.code
+  }
+
   verdict = chronology.judge(story)
   present(story, verdict, options.svg) catch e { return complain(:lost_output, "{e}") }
 

@@ -1,5 +1,7 @@
 // These tests run the real main on a simulated machine.
 import file_details
+import random
+import shlex
 import server/scenarios {
   CommandResult, main_host, read_file, read_file_bytes, run_command, write_file,
 }
@@ -297,5 +299,110 @@ test "a manuscript outlives a kill, a power cut or a failing disk" with scenario
     write_file("draft.txt", "It was a dark night.")
     simulate(() => { _ = run_command("tale --svg draft.txt") })
     expect read_file("draft.txt") == "It was a dark night."
+  })
+}
+
+const dinner = """
+  - dinner
+  - walk
+  - shot
+  dinner before walk: the maid, at 10:30
+  walk before shot
+  shot during dinner: the Colonel
+
+  """
+
+test "setting a line aside can make a story possible" with scenarios {
+  with_tool(() => {
+    expect run_command("--without 6 --svg out.svg", input: dinner) == CommandResult {
+      stdout: """
+        Trial reading
+          without line 6: shot during dinner: the Colonel
+
+        Telling order
+          1. dinner
+          2. walk (starts later)
+          3. shot (starts later)
+
+        Story order: the only one that fits
+          [1]   dinner starts
+          [2]   dinner ends
+          [3]   walk starts
+          [4]   walk ends
+          [5]   shot starts
+          [6]   shot ends
+
+        """,
+    }
+
+    svg = run_command("--without 6 --svg -", input: dinner).stdout
+    expect read_file("out.svg") == svg and svg.count("<g class=\"bar\">") == 3
+    expect svg.contains(">Trial reading<")
+    expect svg.contains(">without line 6: shot during dinner: the Colonel<")
+  })
+}
+
+test "a story's own mistakes are reported alone, even on a line that's set aside" with scenarios {
+  with_tool(() => {
+    run = run_command("--without 4 --without x --suppose duel", input: "{tale}strom meets wake")
+    expect run == refusal("line 4: no episode is named \"strom\"")
+  })
+}
+
+test "with a faulty option, nothing is printed or saved" with scenarios {
+  with_tool(() => {
+    expect run_command("tale --svg out.svg --suppose 'duel meets wake' --without 1") == refusal(
+      "without 1: that line isn't a statement\nstorytime: supposition 1: no episode is named \"duel\""
+    )
+    expect read_file("out.svg") is none
+  })
+}
+
+// Keeps the shapes that say what happened when, without the heights that a heading pushes down.
+fn findings_in(svg: Str) -> List<Text> {
+  drawn = svg.cut_text("As told").1 else panic("a picture has a reader's line")
+  drawn.split('<').map(shape => {
+    (tag, words) = shape.cut('>')
+    ends = [" y", " cy", " d=", " transform"].filter_map(height => tag.find_bytes(height))
+    "{tag[..ends.min() else tag.size]}>{words else ""}"
+  })
+}
+
+test "a trial reading gives what editing the story would" (seed: u64) with scenarios {
+  story = tales.doubtful(seed)
+  var rng = random.new(~seed), lines = story.names.map(name => "- {name}")
+  var edited = lines, options = List<Text>(), suppositions = List<Text>()
+  for index, said in story.statements {
+    text = "{tales.words_of(story, said)}: p. {index}"
+    if index == 0 or rng.chance(0.2) {
+      suppositions.push(text)
+      options += ["--suppose", text]
+      continue
+    }
+
+    lines.push(text)
+    is_kept = rng.chance(0.8)
+    edited.push(if is_kept { text } else { "" })
+    if not is_kept { options = ["--without", "{lines.size}"] + options }
+  }
+
+  with_tool(() => {
+    tried = run_command("{shlex.join(options)} --svg tried.svg", input: lines.join("\n"))
+    wanted = run_command("--svg edited.svg", input: (edited + suppositions).join("\n"))
+    (heading, some(rest)) = tried.stdout.cut_text("\n\n") else panic("it has sections")
+    expect heading.starts_with("Trial reading\n") and heading.lines().size == 1 + options.size / 2
+
+    var renumbered = copy rest
+    for number in reverse 1..=suppositions.size {
+      renumbered = renumbered.replace("supposition {number}", "line {lines.size + number}")
+    }
+
+    expect CommandResult { ..tried, stdout: renumbered } == wanted
+
+    (some(drawn), some(redrawn)) =
+      (read_file("tried.svg"), read_file("edited.svg")) else panic("both are saved")
+    expect drawn.contains(">Trial reading<")
+    expect drawn.count("class=\"step\"") == redrawn.count("class=\"step\"")
+    if wanted.exit_code == 0 { expect findings_in(drawn) == findings_in(redrawn) }
   })
 }

@@ -2,7 +2,7 @@
 import unicode
 import ./phrases
 import ./relations { Relation }
-import ./story { Episode, Statement, Stop, Story }
+import ./story { Episode, Source, Statement, Stop, Story }
 
 pub type Problem =
   | unusual_line_break
@@ -34,9 +34,18 @@ pub fn Problem.message(self) -> Text {
 pub data Mistake { line_number: Int, problem: Problem }
 pub type Unreadable = mistakes(List<Mistake>) | no_episodes
 
+// The episodes that a statement can name.
+pub type Names { episodes_by_key: Map<List<Text>, Episode> = Map() }
+
+pub fn Names.of(story: Story) -> Names {
+  var names = Names {}
+  for episode, name in story.names { names.episodes_by_key[keys_of(name)] = episode }
+  names
+}
+
 type Draft {
   story: Story,
-  episodes_by_key: Map<List<Text>, Episode> = Map(),
+  names: Names = Names {},
   episode_lines: List<(Int, List<Text>)> = [],  // each one's number, and the keys of its name
   mistakes: List<Mistake> = [],
 }
@@ -66,7 +75,7 @@ pub fn parse(text: Str) -> Story {
   }
 
   for (line_number, keys) in draft.episode_lines {
-    if not draft.readings(keys).is_empty() {
+    if not draft.names.readings(keys).is_empty() {
       draft.mistakes.push(Mistake { line_number, problem: :dashed_statement })
     }
   }
@@ -86,10 +95,10 @@ pub fn parse(text: Str) -> Story {
 }
 
 // Some editors show these as the end of a line and some don't, so what follows one may have been
-// meant as a line of its own.
+// meant as a line of its own. Only an option's value can hold a plain new line.
 fn has_unusual_break(line: Str) -> Bool {
   unicode.trim(line).char_list().any(c => {
-    c is '\r' | '\u{b}' | '\u{c}' | '\u{85}' | '\u{2028}' | '\u{2029}'
+    c is '\n' | '\r' | '\u{b}' | '\u{c}' | '\u{85}' | '\u{2028}' | '\u{2029}'
   })
 }
 
@@ -118,7 +127,7 @@ fn Draft.add_title_or_statement(edit self, line_number: Int, line: Str) {
     // This can't be a statement too, since no name has such a colon in it.
     @set_title(title)
   } else {
-    @add_statement(line_number, line)
+    @story.statements.push(@names.statement_in(:line(line_number), line))
   }
 }
 
@@ -135,7 +144,7 @@ fn Draft.add_stop(edit self, line_number: Int, entry: Str) {
   if name.starts_with("#") or name.starts_with("-") { fail Problem.reserved_name(name) }
 
   keys = keys_of(name)
-  episode = @episodes_by_key.get_or_insert(keys, @story.names.size)
+  episode = @names.episodes_by_key.get_or_insert(keys, @story.names.size)
   if episode == @story.names.size { @story.names.push(name) }
   @story.telling.push(Stop { episode, note: note else "" })
   @episode_lines.push((line_number, keys))
@@ -163,7 +172,7 @@ fn splits_of(keys: [Text]) -> List<Split> {
 
 // Every way to read the words as a phrase between two of the story's names. A name may have a
 // phrase's words in it, as "the night before" does.
-fn Draft.readings(self, keys: [Text]) -> List<(Episode, Relation, Episode)> {
+fn Names.readings(self, keys: [Text]) -> List<(Episode, Relation, Episode)> {
   splits_of(keys).filter_map(split => {
     subject = try @episodes_by_key.get(keys[..split.subject_end])
     object = try @episodes_by_key.get(keys[split.object_start..split.object_end])
@@ -171,7 +180,20 @@ fn Draft.readings(self, keys: [Text]) -> List<(Episode, Relation, Episode)> {
   })
 }
 
-fn Draft.add_statement(edit self, line_number: Int, line: Str) {
+// Reads a statement that's given apart from the story, as it would be read on a line of its own.
+pub fn Names.parse_statement(self, source: Source, text: Str) -> Statement {
+  if has_unusual_break(text) { fail Problem.unusual_line_break }
+
+  line = unicode.words(text).join(" ")
+  if line.strip_prefix("-") is some(entry)
+      and not @readings(keys_of(cut_at_colon(entry).0)).is_empty() {
+    fail Problem.dashed_statement
+  }
+
+  @statement_in(source, line)
+}
+
+fn Names.statement_in(self, source: Source, line: Str) -> Statement {
   (words, rest) = cut_at_colon(line)
   text: Text = if rest is some(evidence) and not evidence.is_empty() {
     "{words}: {evidence}"
@@ -181,19 +203,13 @@ fn Draft.add_statement(edit self, line_number: Int, line: Str) {
 
   match @readings(keys_of(words)) {
     [] => fail @why_unreadable(words)
-    [(subject, relation, object)] => @story.statements.push(Statement {
-      subject,
-      relation,
-      object,
-      source: :line(line_number),
-      text,
-    })
+    [(subject, relation, object)] => Statement { subject, relation, object, source, text }
     else => fail Problem.ambiguous
   }
 }
 
 // Blames the split that leaves the fewest words unexplained.
-fn Draft.why_unreadable(self, text: Str) -> Problem {
+fn Names.why_unreadable(self, text: Str) -> Problem {
   if not @readings(keys_of("{text} starts")).is_empty() { return :missing_edge }
 
   keys = keys_of(text)

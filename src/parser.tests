@@ -382,3 +382,32 @@ test "a mistake is looked for in the statement, and not in its evidence" {
   expect mistakes_in("- a\n- b\na before duel: p. 4\na ends when b: ends\nnote: a before b")
     == [(3, :unknown_episode("duel")), (4, :missing_edge), (5, :no_phrase)]
 }
+
+fn supposed(text: Str) -> Statement {
+  Names.of(parse("- a\n- b")).parse_statement(:supposition(1), text)
+}
+
+test "a statement reads the same apart from the story as at its end" (seed: u64) {
+  story = tales.doubtful(seed)
+  episodes = story.names.map(name => "- {name}\n").join("")
+  names = Names.of(parse(episodes))
+  var rng = random.new(~seed)
+  for said in story.statements {
+    wording =
+      pick(edit rng, wordings(story.names[said.subject], said.relation, story.names[said.object]))
+    words = respelled(edit rng, wording).replace(" ", pick(edit rng, [" ", "\t ", "\u{a0}"]))
+    text = " {words}{pick(edit rng, ["", ":", ":p.  4", " : 10:30", "\n"])}"
+    expect [names.parse_statement(:line(story.names.size + 1), text)]
+      == parse(episodes + text).statements
+  }
+}
+
+test "apart from the story, nothing but one statement is read" {
+  expect supposed(each("", " ", "- c", "title: a before b", ": a before b")) fails :no_phrase
+  expect supposed("# a before b") fails :unknown_episode("# a")
+  expect supposed(each("- a before b", "-a before b: p. 4")) fails :dashed_statement
+
+  line_break = each("\n", "\r\n", "\r", "\u{2028}")
+  expect supposed("a before b: p. 4{line_break}b before a") fails :unusual_line_break
+  expect supposed("a before{line_break}b") fails :unusual_line_break
+}

@@ -123,3 +123,14 @@ fn telling_of(edit rng: Rng, count: Size) -> List<Stop> {
 
   telling
 }
+
+// One way to write a statement. parser.tests tries them all.
+pub fn words_of(story: Story, said: Statement) -> Text {
+  (a, b) = (story.names[said.subject], story.names[said.object])
+  match said.relation {
+    :coincides => "{a} coincides with {b}"
+    :edge_during(side) => "{a} {side.verb} during {b}"
+    :edges(left, comparison, right) => "{a} {left.verb} {comparison.words} {b} {right.verb}"
+    else => "{a} {said.relation} {b}"
+  }
+}

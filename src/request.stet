@@ -1,0 +1,56 @@
+// Reads what the command line says about a story.
+import ./parser { Names }
+import ./story { Source, Statement, Story }
+import ./trial
+
+// Each option's values, as they were typed.
+pub data Request { without: List<Text> = [], suppositions: List<Text> = [] }
+
+pub data Faulty { messages: List<Text> }
+
+// Fails with a message for every faulty option.
+pub fn Request.apply(self, story: Story) -> Story {
+  var faults = List<Text>()
+  without = lines_of(story, @without, edit faults)
+  names = Names.of(story)
+  suppositions = statements_of(names, @suppositions, number => :supposition(number), edit faults)
+  if not faults.is_empty() { fail Faulty { messages: faults } }
+
+  trial.reading(story, without, suppositions)
+}
+
+fn lines_of(story: Story, values: [Text], edit faults: List<Text>) -> Set<Source> {
+  written = Set.of(story.statements.map(statement => statement.source))
+  var lines = Set<Source>()
+  for value in values {
+    if value.to_int() is some(number) {
+      if lines.add(:line(number)) and not written.has(:line(number)) {
+        faults.push("without {number}: that line isn't a statement")
+      }
+    } else if not value.is_empty() and value.bytes.all(byte => byte.is_digit()) {
+      // This number is too large for an Int.
+      faults.push_unique("without {value}: that line isn't a statement")
+    } else {
+      faults.push_unique("without {value}: expected one line's number")
+    }
+  }
+
+  lines
+}
+
+fn statements_of(
+  names: Names,
+  values: [Text],
+  source_of: fn(Int) -> Source,
+  edit faults: List<Text>,
+) -> List<Statement> {
+  var statements = List<Statement>()
+  for index, value in values {
+    source = source_of(index + 1)
+    statements.push(names.parse_statement(source, value)) catch problem {
+      faults.push("{source.label()}: {problem.message()}")
+    }
+  }
+
+  statements
+}
