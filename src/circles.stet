@@ -3,7 +3,8 @@ import graph
 import ./relations { Span }
 import ./story { Link, Story, duration_link, end_of, keeps, start_of, time_of }
 
-// A link, and the index of the statement that it's from. An episode's own duration has none.
+// A link, and the index of the statement that it's from. An episode's own duration has none, and
+// nor does a link that's only assumed.
 pub data Step { link: Link, statement: Size? }
 
 // Each step leads to the next and the last to the first, so some edge would be before itself.
@@ -33,7 +34,7 @@ pub fn find(story: Story) -> List<Circle> {
 
   var circles = List<Circle>()
   var remaining: List<Size> = List.filled_by(story.statements.size, index => index)
-  while find_among(story, remaining) is some(found) {
+  while find_among(story, remaining, []) is some(found) {
     invariant every index in 0..story.statements.size {
       remaining.has(index) or any done in circles { done.blames(index) }
     }
@@ -47,7 +48,7 @@ pub fn find(story: Story) -> List<Circle> {
     }
 
     circle = without_bystanders(story, found)
-    if not is_circle(story, circle.steps) { panic("the search only returns circles") }
+    if not is_circle(story, circle.steps, []) { panic("the search only returns circles") }
     blamed = Set.of(circle.statements())
     remaining.retain(index => not blamed.has(index))
     circles.push(circle)
@@ -56,14 +57,28 @@ pub fn find(story: Story) -> List<Circle> {
   circles
 }
 
-// Looks for a circle that uses only these statements.
-fn find_among(story: Story, statements: [Size]) -> Circle? {
+// Returns some of these statements that leave no way to keep the assumed links, if there's no way
+// with all of them.
+pub fn rule_out(story: Story, statements: [Size], assumed: [Link]) -> List<Size>? {
+  claim if result is some(blamed) {
+    (every index in blamed { statements.has(index) }) and not can_all_hold(story, blamed, assumed)
+  } else {
+    can_all_hold(story, statements, assumed)
+  }
+
+  circle = try find_among(story, statements, assumed)
+  if not is_circle(story, circle.steps, assumed) { panic("the search only returns circles") }
+  circle.statements()
+}
+
+// Looks for a circle that uses only these statements and the assumed links.
+fn find_among(story: Story, statements: [Size], assumed: [Link]) -> Circle? {
   claim if result is some(circle) {
     every index: Size {
       if circle.blames(index) { statements.has(index) }
     }
   } else {
-    can_all_hold(story, statements)
+    can_all_hold(story, statements, assumed)
   }
 
   var steps = statements.flat_map(index => {
@@ -74,6 +89,8 @@ fn find_among(story: Story, statements: [Size]) -> Circle? {
     steps.push(Step { link: duration_link(episode), statement: none })
   }
 
+  for link in assumed { steps.push(Step { link, statement: none }) }
+
   arrows: List<(Int, Int)> = steps.map(step => (step.link.from.index(), step.link.to.index()))
   network = graph.Network.from_edges(story.edge_count(), arrows)
     else panic("statements only name the story's episodes")
@@ -81,7 +98,7 @@ fn find_among(story: Story, statements: [Size]) -> Circle? {
   first = steps.first_where(step => {
     step.link.is_strict and component[step.link.from.index()] == component[step.link.to.index()]
   }) else {
-    if not fits(story, statements, timing_from(story, component)) {
+    if not fits(story, statements, assumed, timing_from(story, component)) {
       panic("without a circle, the components' order fits")
     }
 
@@ -102,12 +119,13 @@ fn timing_from(story: Story, component: [u32]) -> List<Span> {
   })
 }
 
-fn fits(story: Story, statements: [Size], spans: List<Span>) -> Bool {
-  claim if result { can_all_hold(story, statements) }
+fn fits(story: Story, statements: [Size], assumed: [Link], spans: List<Span>) -> Bool {
+  claim if result { can_all_hold(story, statements, assumed) }
 
   spans.size == story.names.size
     and spans.all(span => span.start < span.end)
     and statements.all(index => story.statements[index].holds(spans))
+    and assumed.all(link => link.is_kept(spans))
 }
 
 // Shrinks a circle until it needs every one of its statements. The first one found may not, since a
@@ -128,7 +146,7 @@ fn without_bystanders(story: Story, take circle: Circle) -> Circle {
     }
 
     if blamed.has(suspect)
-        and find_among(story, blamed.filter(index => index != suspect)) is some(smaller) {
+        and find_among(story, blamed.filter(index => index != suspect), []) is some(smaller) {
       circle = smaller
       blamed = circle.statements()
     }
@@ -137,19 +155,20 @@ fn without_bystanders(story: Story, take circle: Circle) -> Circle {
   circle
 }
 
-fn Step.is_from(self, story: Story) -> Bool {
+fn Step.is_from(self, story: Story, assumed: [Link]) -> Bool {
   if @statement is some(index) {
     index < story.statements.size and story.statements[index].links().has(@link)
   } else {
-    @link.from.episode < story.names.size and @link == duration_link(@link.from.episode)
+    assumed.has(@link)
+      or (@link.from.episode < story.names.size and @link == duration_link(@link.from.episode))
   }
 }
 
-spec fn is_timing(story: Story, spans: [Span]) -> Bool {
+pub spec fn is_timing(story: Story, spans: [Span]) -> Bool {
   spans.size == story.names.size and every span in spans { span.start < span.end }
 }
 
-spec fn holds_in(spans: [Span], story: Story, index: Size) -> Bool {
+pub spec fn holds_in(spans: [Span], story: Story, index: Size) -> Bool {
   index < story.statements.size and story.statements[index].holds(spans)
 }
 
@@ -166,9 +185,11 @@ pub spec fn is_impossible(story: Story, steps: [Step]) -> Bool {
   }
 }
 
-spec fn can_all_hold(story: Story, statements: [Size]) -> Bool {
+pub spec fn can_all_hold(story: Story, statements: [Size], assumed: [Link]) -> Bool {
   any spans: List<Span> {
-    is_timing(story, spans) and every index in statements { holds_in(spans, story, index) }
+    is_timing(story, spans)
+      and (every index in statements { holds_in(spans, story, index) })
+      and every link in assumed { keeps(spans, link) }
   }
 }
 
@@ -199,11 +220,15 @@ spec fn is_possible_without(story: Story, circles: [Circle]) -> Bool {
   }
 }
 
-fn is_circle(story: Story, steps: [Step]) -> Bool {
-  claim if result { is_impossible(story, steps) }
+fn is_circle(story: Story, steps: [Step], assumed: [Link]) -> Bool {
+  claim every spans: List<Span> {
+    if result and is_timing(story, spans) and every link in assumed { keeps(spans, link) } {
+      any step in steps { not is_true_in(spans, story, step) }
+    }
+  }
 
   if not steps.any(step => step.link.is_strict) { return false }
-  if not steps.all(step => step.is_from(story)) { return false }
+  if not steps.all(step => step.is_from(story, assumed)) { return false }
   if steps[steps.size - 1].link.to != steps[0].link.from { return false }
   if not every i in 1..steps.size { steps[i - 1].link.to == steps[i].link.from } { return false }
 

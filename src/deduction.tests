@@ -92,6 +92,23 @@ pub fn Deduction.must_coincide(self, a: Edge, b: Edge) -> Bool {
 
 pub fn Deduction.is_no_later(self, a: Edge, b: Edge) -> Bool { not @orders(a, b).2 }
 
+// Whether the question has this answer however these statements, which are possible, are timed.
+pub fn forces(
+  episode_count: Size,
+  statements: [Statement],
+  question: Statement,
+  is_true: Bool,
+) -> Bool {
+  with_it = deduce(episode_count, statements + [question])
+
+  // What's certainly true already adds nothing to what's known.
+  if is_true {
+    with_it.bounds == deduce(episode_count, statements).bounds
+  } else {
+    not with_it.is_possible()
+  }
+}
+
 // The size of the largest group of these episodes in which no two could share a row.
 pub fn Deduction.largest_crowd(self, episodes: [Episode]) -> Int {
   first = episodes.first() else return 0
@@ -118,6 +135,21 @@ test "deduction allows the same orders as trying every timing" (seed: u16, sayin
   for a in edges_of(4) {
     for b in edges_of(4) {
       expect known.orders(a, b) == model.orders_seen(allowed, a, b)
+    }
+  }
+}
+
+test "deduction forces the same answers as trying every timing" (
+  seed: u16,
+  sayings: List<Saying>,
+  asked: List<Saying>,
+) {
+  statements = model.possible_story(seed, sayings).statements
+  allowed = model.timings_for(statements)
+  for question in model.story_of(asked.first_items(8)).statements {
+    for is_true in [true, false] {
+      expect forces(4, statements, question, is_true)
+        == allowed.all(spans => question.holds(spans) == is_true)
     }
   }
 }

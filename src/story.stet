@@ -83,6 +83,8 @@ pub fn Story.allows(self, spans: [Span]) -> Bool {
     and @statements.all(statement => statement.holds(spans))
 }
 
+pub fn Statement.names(self, episode: Episode) -> Bool { episode == @subject or episode == @object }
+
 pub spec fn time_of(edge: Edge, spans: [Span]) -> Int {
   if edge.episode < spans.size { spans[edge.episode].at(edge.side) } else { 0 }
 }
@@ -94,6 +96,17 @@ pub spec fn keeps(spans: [Span], link: Link) -> Bool {
     time_of(link.from, spans) <= time_of(link.to, spans)
   }
 }
+
+// This is `keeps`, for the checks that run.
+pub fn Link.is_kept(self, spans: [Span]) -> Bool {
+  claim result == keeps(spans, self)
+
+  (from, to) = (spans[@from.episode].at(@from.side), spans[@to.episode].at(@to.side))
+  if @is_strict { from < to } else { from <= to }
+}
+
+// The link that's kept just if this one isn't.
+pub fn Link.denied(self) -> Link { Link { from: @to, to: @from, is_strict: not @is_strict } }
 
 fn earlier(from: Edge, to: Edge) -> Link { Link { from, to, is_strict: true } }
 fn no_later(from: Edge, to: Edge) -> Link { Link { from, to, is_strict: false } }

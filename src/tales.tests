@@ -61,6 +61,17 @@ pub fn supposing(seed: u64) -> Story {
   trial.reading(story, Set.of(without), suppositions)
 }
 
+// Half of these are about whole episodes, since those may need a chain for each of their edges.
+pub fn questions(story: Story, seed: u64) -> List<Statement> {
+  var rng = random.new(~seed)
+  List.filled_by(6, index => {
+    (subject, object) = (rng.below(story.names.size), rng.below(story.names.size))
+    relation = every_relation[rng.below(if index % 2 == 0 { 8 } else { every_relation.size })]
+    question = Statement { subject, relation, object, source: :line(index + 1), text: "" }
+    Statement { ..question, text: words_of(story, question) }
+  })
+}
+
 fn with_lies(seed: u64, lie_count: Size) -> Story {
   var rng = random.new(seed)
   count = rng.between(1, names.size)
