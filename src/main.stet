@@ -5,20 +5,24 @@ import ./chronology { Verdict }
 import ./parser
 import ./picture/page
 import ./report
-import ./request { Request }
-import ./story { Story }
+import ./request { Inquiry, Request }
 
 // Works out what happened when in a story, from statements such as "the wreck during the storm".
 // Reads standard input if there's no FILE.
 data Options {
   file: cli.FileOrDash?,
   svg: cli.FileOrDash?,  // save the picture too, or with -, print it in place of the report
+  ask: List<Text>,       // say whether this is true, and why, in place of the orders
   without: List<Text>,   // set aside the statement on this line
   suppose: List<Text>,   // add a statement, as if at the story's end
 }
 
 Options is cli.Cli {
-  file as "FILE", svg as "--svg OUT", without as "--without LINE", suppose as "--suppose STATEMENT"
+  file as "FILE",
+  svg as "--svg OUT",
+  ask as "--ask STATEMENT",
+  without as "--without LINE",
+  suppose as "--suppose STATEMENT"
 }
 
 table Exit    | code: u8 {
@@ -98,16 +102,16 @@ fn reads_as_story(bytes: [u8]) -> Bool {
   true
 }
 
-fn present(story: Story, verdict: Verdict, svg: cli.FileOrDash?) {
-  proved require verdict.is_about(story)
+fn present(inquiry: Inquiry, verdict: Verdict, svg: cli.FileOrDash?) {
+  proved require verdict.is_about(inquiry.story)
 
   if svg is some(target) {
-    picture = page.draw(story, verdict)
+    picture = page.draw(inquiry.story, verdict)
     io.save_or_print(target.path(), add => add(picture))
     if target.path() is none { return }
   }
 
-  io.with_stdout(add => add(report.write(story, verdict)))
+  io.with_stdout(add => add(report.write(inquiry.story, verdict, inquiry.questions)))
 }
 
 fn main() -> u8 {
@@ -125,14 +129,20 @@ fn main() -> u8 {
 
   text = bytes.utf8() else return complain(:bad_input, "the story isn't UTF-8 text")
   written = parser.parse(text) catch unreadable { return refuse(unreadable) }
-  wanted = Request { without: options.without, suppositions: options.suppose }
-  story = wanted.apply(written) catch faulty {
+  wanted = Request {
+    without: options.without,
+    suppositions: options.suppose,
+    questions: options.ask,
+    is_picture_only: options.svg is some(target) and target.path() is none,
+  }
+
+  inquiry = wanted.apply(written) catch faulty {
     for message in faulty.messages { _ = complain(:bad_input, message) }
     return Exit.bad_input.code
   }
 
-  verdict = chronology.judge(story)
-  present(story, verdict, options.svg) catch e { return complain(:lost_output, "{e}") }
+  verdict = chronology.judge(inquiry.story)
+  present(inquiry, verdict, options.svg) catch e { return complain(:lost_output, "{e}") }
 
   if verdict is :possible(_) { Exit.possible.code } else { Exit.impossible.code }
 }

@@ -1,20 +1,27 @@
 // The verdict on a story, in words.
 import printf
+import ./answers
 import ./chronology { Chronology, Verdict }
 import ./circles { Circle, Step }
 import ./precedence { Order }
-import ./story { Change, Story }
+import ./story { Change, Statement, Story }
 
-pub fn write(story: Story, verdict: Verdict) -> Text {
+pub fn write(story: Story, verdict: Verdict, questions: [Statement] = []) -> Text {
   proved require verdict.is_about(story)
 
   var sections = List<List<Text>>()
   if story.title is some(title) { sections.push([title]) }
   if not story.changes.is_empty() { sections.push(trial_reading(story)) }
-  sections.push(telling_order(story, verdict))
   match verdict {
-    :possible(chronology) => sections.push(story_order(chronology))
-    :impossible(circles) => for circle in circles { sections.push(conflict(story, circle)) }
+    :possible(chronology) if not questions.is_empty() => for index, question in questions {
+      heading = "Question {index + 1}: {question.text}"
+      sections.push([heading] + answer_to(chronology, question))
+    }
+    :possible(chronology) => sections += [telling_order(story, verdict), story_order(chronology)]
+    :impossible(circles) => {
+      sections.push(telling_order(story, verdict))
+      for circle in circles { sections.push(conflict(story, circle)) }
+    }
   }
 
   // Names come from a file that may be someone else's, and this goes to a terminal.
@@ -117,6 +124,36 @@ fn labels(places: [Int]) -> Text {
   "[{runs.join(", ")}]"
 }
 
+fn answer_to(chronology: Chronology, question: Statement) -> List<Text> {
+  story = chronology.precedence.story
+  match answers.answer(chronology, question) {
+    :forced(is_true, reason) => {
+      word: Text = if is_true { "Yes" } else { "No" }
+      if reason.is_empty() { return ["{word}, in any story"] }
+      ["{word}, because of"] + citations(story, reason)
+    }
+    :open(known) => {
+      heading: Text = "Open, and this is what's known"
+      [heading] + known.map(
+        fact => "  {story.describe(fact.left)} {order_words(fact.order)} {story.describe(fact.right)}"
+      )
+    }
+  }
+}
+
+table order_words(order: Order) -> Str {
+  :earlier    => "before"
+  :same       => "when"
+  :later      => "after"
+  :no_later   => "no later than"
+  :no_earlier => "no earlier than"
+  :unknown    => "in any order with"
+}
+
+fn citations(story: Story, indexes: [Size]) -> List<Text> {
+  indexes.map(index => "  {story.statements[index].citation()}")
+}
+
 pub fn conflict_heading(circle: Circle) -> Text {
   match circle.statements().size {
     1 => "This statement can't be true"
@@ -126,8 +163,7 @@ pub fn conflict_heading(circle: Circle) -> Text {
 }
 
 fn conflict(story: Story, circle: Circle) -> List<Text> {
-  var lines: List<Text> = [conflict_heading(circle)]
-  for index in circle.statements() { lines.push("  {story.statements[index].citation()}") }
+  var lines = [conflict_heading(circle)] + citations(story, circle.statements())
   lines.push("because time would run in a circle:")
   lines + circle.steps.map(step => "  {explain(story, step)}")
 }

@@ -95,8 +95,8 @@ test "a name can't send codes to the terminal" {
 
 // The rest of these tests read a generated story's report back, and compare it with the model.
 
-fn sections_of(story: Story) -> List<List<Text>> {
-  report = write(story, chronology.judge(story))
+fn sections_of(story: Story, questions: [Statement] = []) -> List<List<Text>> {
+  report = write(story, chronology.judge(story), questions)
   report.split_text("\n\n").map(section => section.lines().map(line => copy line.trim()))
 }
 
@@ -203,4 +203,29 @@ test "the report's conflicts are real, and each step says what its line does" (s
   if deduction.deduce(story.names.size, story.statements).is_possible() { return }
   conflicts = sections_of(story)[if story.changes.is_empty() { 1 } else { 2 }..]
   wording.check_conflicts(story, conflicts.map(lines => read_circle(story, lines)))
+}
+
+test "each answer says just what the statements do, whatever else is asked" (seed: u64) {
+  story = each(tales.possible(seed), tales.supposing(seed))
+  questions = tales.questions(story, seed)
+  sections = sections_of(story, questions)
+  if not deduction.deduce(story.names.size, story.statements).is_possible() {
+    expect sections == sections_of(story)
+    return
+  }
+
+  first = if story.changes.is_empty() { 0 } else { 1 }
+  expect sections.size == first + questions.size
+  for index, question in questions {
+    section = sections[first + index]
+    expect section[0] == "Question {index + 1}: {question.text}"
+    expect section[1..] == sections_of(story, [question])[first][1..]
+    wording.check_answer(story, question, section[1..])
+  }
+}
+
+test "an open answer can say that two edges coincide" {
+  story = story_from("- a; - b; a starts when b")
+  question = Statement { ..story.statements[0], relation: :coincides }
+  expect sections_of(story, [question])[0][2] == "a starts when b starts"
 }

@@ -3,20 +3,33 @@ import ./parser { Names }
 import ./story { Source, Statement, Story }
 import ./trial
 
-// Each option's values, as they were typed.
-pub data Request { without: List<Text> = [], suppositions: List<Text> = [] }
+// The lists hold each option's values as they were typed.
+pub data Request {
+  without: List<Text> = [],
+  suppositions: List<Text> = [],
+  questions: List<Text> = [],
+  is_picture_only: Bool = false,
+}
+
+// The reading of the story that's wanted, and what's asked about it.
+pub data Inquiry { story: Story, questions: List<Statement> }
 
 pub data Faulty { messages: List<Text> }
 
 // Fails with a message for every faulty option.
-pub fn Request.apply(self, story: Story) -> Story {
+pub fn Request.apply(self, story: Story) -> Inquiry {
   var faults = List<Text>()
+  if @is_picture_only and not @questions.is_empty() {
+    faults.push("--ask can't be used with --svg -, which prints only the picture")
+  }
+
   without = lines_of(story, @without, edit faults)
   names = Names.of(story)
   suppositions = statements_of(names, @suppositions, number => :supposition(number), edit faults)
+  questions = statements_of(names, @questions, number => :question(number), edit faults)
   if not faults.is_empty() { fail Faulty { messages: faults } }
 
-  trial.reading(story, without, suppositions)
+  Inquiry { story: trial.reading(story, without, suppositions), questions }
 }
 
 fn lines_of(story: Story, values: [Text], edit faults: List<Text>) -> Set<Source> {

@@ -16,13 +16,17 @@ test "every faulty option is reported" {
   request = Request {
     without: ["7,8", "3"],
     suppositions: ["a before duel: p. 4", "b before a", "a ends when b", "a starts during b"],
+    questions: ["a before b", "a or b?"],
+    is_picture_only: true,
   }
 
   expect faults_in(request) == [
+    "--ask can't be used with --svg -, which prints only the picture",
     "without 7,8: expected one line's number",
     "without 3: that line isn't a statement",
     "supposition 1: no episode is named \"duel\"",
     "supposition 3: end this statement with \"starts\" or \"ends\", to say which you mean",
     "supposition 4: this can be read in more than one way, so rename one of its episodes",
+    "question 2: expected an episode, as in \"- storm\", or a statement, as in \"storm before wreck\"",
   ]
 }

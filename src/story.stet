@@ -8,12 +8,13 @@ pub type Episode = Size
 pub data Stop { episode: Episode, note: Text = "" }
 
 // Where a statement was given. Each kind is numbered from 1.
-pub type Source = line(Int) | supposition(Int)
+pub type Source = line(Int) | supposition(Int) | question(Int)
 
 pub fn Source.label(self) -> Text {
   match self {
     :line(number) => "line {number}"
     :supposition(number) => "supposition {number}"
+    :question(number) => "question {number}"
   }
 }
 

@@ -67,7 +67,7 @@ pub fn questions(story: Story, seed: u64) -> List<Statement> {
   List.filled_by(6, index => {
     (subject, object) = (rng.below(story.names.size), rng.below(story.names.size))
     relation = every_relation[rng.below(if index % 2 == 0 { 8 } else { every_relation.size })]
-    question = Statement { subject, relation, object, source: :line(index + 1), text: "" }
+    question = Statement { subject, relation, object, source: :question(index + 1), text: "" }
     Statement { ..question, text: words_of(story, question) }
   })
 }

@@ -66,6 +66,67 @@ pub fn check_conflicts(story: Story, shown: [ShownCircle]) {
   expect is_possible(story, rest)
 }
 
+// Checks the lines that follow a question, in a possible story.
+pub fn check_answer(story: Story, question: Statement, lines: [Text]) {
+  if lines[0] == "Open, and this is what's known" {
+    expect not forces(story, story.statements, question, true)
+    expect not forces(story, story.statements, question, false)
+    check_what_is_known(story, question, lines[1..])
+    return
+  }
+
+  cited = lines[1..].map(line => {
+    (label, text) = line.cut_text(": ")
+    statement = statement_at(story, label)
+    expect text == statement.text
+    statement
+  })
+
+  expect cited == story.statements.filter(statement => cited.has(statement))
+
+  (word, grounds) = lines[0].cut_text(", ")
+  expect word is "Yes" | "No"
+  expect grounds == if cited.is_empty() { "in any story" } else { "because of" }
+  expect forces(story, cited, question, word == "Yes")
+  for spared in 0..cited.size {
+    expect not forces(story, cited[..spared] + cited[spared + 1..], question, word == "Yes")
+  }
+}
+
+fn forces(story: Story, statements: [Statement], question: Statement, is_true: Bool) -> Bool {
+  deduction.forces(story.names.size, statements, question, is_true)
+}
+
+fn check_what_is_known(story: Story, question: Statement, lines: [Text]) {
+  known = deduce(story.names.size, story.statements)
+  (a, b) = (story.names[question.subject], story.names[question.object])
+  expect lines.size == 4
+  for i, (left, right) in [
+    ("starts", "starts"),
+    ("starts", "ends"),
+    ("ends", "starts"),
+    ("ends", "ends"),
+  ] {
+    words = lines[i].strip_prefix("{a} {left} ")?.strip_suffix(" {b} {right}")
+      else panic("it compares those edges")
+    expect comparison_meaning(words)
+      == known.orders(edge_called(story, "{a} {left}"), edge_called(story, "{b} {right}"))
+  }
+}
+
+// Whether the words let the left edge be before the right one, with it, and after it.
+fn comparison_meaning(words: Str) -> (Bool, Bool, Bool) {
+  match words {
+    "before" => (true, false, false)
+    "when" => (false, true, false)
+    "after" => (false, false, true)
+    "no later than" => (true, true, false)
+    "no earlier than" => (false, true, true)
+    "in any order with" => (true, true, true)
+    else => panic("a comparison has one of six wordings")
+  }
+}
+
 fn is_possible(story: Story, statements: [Statement]) -> Bool {
   deduce(story.names.size, statements).is_possible()
 }
