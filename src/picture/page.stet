@@ -14,6 +14,9 @@ import ./timeline
 const style: Html = embed "style.html"
 const min_width = 1000
 
+// A line of a trial reading's changes. It leaves room for letters that are wider than estimated.
+const change_width = 660
+
 pub fn draw(story: Story, verdict: Verdict) -> Text {
   proved require verdict.is_about(story)
 
@@ -50,13 +53,13 @@ fn draw_title(story: Story, width: Int) -> Panel {
 
 // However wide the picture is, these lines keep to its left, so they can be read without scrolling.
 fn draw_trial(story: Story, top: Int, width: Int) -> Panel {
-  (box_top, x, hang) = (top + 14, margin + 24, 16)
+  (box_top, x) = (top + 14, margin + 24)
   var y = box_top + 34, changes = List<Html>()
   for change in story.changes {
     var lines = List<Html>()
-    for index, line in lettering.wrap(report.change_words(change), 13, min_width - 2 * x - hang) {
+    for index, line in lettering.wrap(report.change_words(change), 13, change_width) {
       y += 20
-      lines.push("<text x=\"{if index == 0 { x } else { x + hang }}\" y=\"{y}\">{line}</text>")
+      lines.push("<text x=\"{if index == 0 { x } else { x + 16 }}\" y=\"{y}\">{line}</text>")
     }
 
     changes.push("<g class=\"change\">{lines}</g>\n")

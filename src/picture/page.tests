@@ -8,6 +8,7 @@ import ../relations { Relation, Span }
 import ../samples { story_from }
 import ../story { Edge, Episode, Statement, Stop, end_of, start_of }
 import ../tales
+import ../trial
 import ../wording { ShownCircle, ShownStep, edge_called }
 
 fn picture_of(story: Story) -> Text { draw(story, chronology.judge(story)) }
@@ -526,6 +527,17 @@ test "a trial reading's changes are shown whole, between the title and all the r
   for text in box.split_text("<text").list()[1..] {
     right = number("<text{text}", "text", "x") + lettering.width(between(text, ">", "<"), 13)
     expect right < min(number(svg, "svg", "width"), 1000) - margin
+  }
+}
+
+test "a trial reading's lines stay in their box, even if each letter is as wide as a dash" {
+  story = story_from("- a; - b; a before b: {"—".repeat(300)}")
+  svg = picture_of(trial.reading(story, Set.of([story.statements[0].source]), []))
+  [change] = groups(svg, "change") else panic("one line is set aside")
+  expect change.count("—") == 300
+  for text in change.split_text("<text").list()[1..] {
+    right = number("<text{text}", "text", "x") + 13 * text.count("—")
+    expect right < number(svg, "svg", "width") - margin
   }
 }
 
