@@ -30,3 +30,16 @@ code=0
 [ "$code" = 1 ]
 has_lines 2000 '<g class="statement">'
 has_lines 0 '<g class="bar">'
+
+# Asks a question about a story on standard input, and expects an answer that cites 2,000 lines.
+has_long_reason() {
+  timeout 30 "$PROGRAM" --ask "$1" > report
+  [ "$(sed -n 2p report)" = "$2, because of" ] && [ "$(grep -c '^  line ' report)" = 2000 ] \
+    || { echo "'$1' got: $(head -3 report)"; exit 1; }
+}
+
+for phrase in before during 'coincides with'; do
+  { chain "$phrase"; echo '- e0'; echo "e0 $phrase e1"; } > tale
+  has_long_reason "e0 $phrase e2000" Yes < tale
+  has_long_reason "e0 after e2000" No < tale
+done
