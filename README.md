@@ -52,6 +52,42 @@ An episode's line is refused if its name, without its note, reads as a statement
 
 You can also write `begins` for `starts`, `overlaps with`, and `is` or `happens` in front of a plain `before`, `after`, `during` or `within`.
 
+## Settling an argument
+
+Did the quarrel come before the wreck, and where does the text say so? Put the question as a statement, in any of its wordings.
+
+    $ tmp/storytime stories/keeper.story --ask "the quarrel before the wreck"
+    The Keeper's Daughter
+
+    Question 1: the quarrel before the wreck
+    Yes, because of
+      line 20: the wreck during the dark lamp: p. 7, "no light showed him the reef"
+      line 22: the quarrel before the dark lamp: p. 6, by Father's account
+
+But what if Father lied? Set his line aside, and suppose something else, without editing the story.
+
+    $ tmp/storytime stories/keeper.story --ask "the quarrel before the wreck" \
+        --without 22 --suppose "the quarrel during the dark lamp"
+    The Keeper's Daughter
+
+    Trial reading
+      without line 22: the quarrel before the dark lamp: p. 6, by Father's account
+      supposition 1: the quarrel during the dark lamp
+
+    Question 1: the quarrel before the wreck
+    Open, and this is what's known
+      the quarrel starts in any order with the wreck starts
+      the quarrel starts in any order with the wreck ends
+      the quarrel ends in any order with the wreck starts
+      the quarrel ends in any order with the wreck ends
+
+So the case rests on his word. All three options may be repeated.
+
+- **`--ask`** prints its answers in place of the telling order and the story order. The answer is yes if it's true however the story happened, no if it can't be true, and otherwise open. The statements cited force a yes or a no by themselves, with none to spare. If single statements would do, it's the first of them, and if none is needed, it says "in any story". An impossible story answers nothing, and gets its usual report. Questions don't affect each other or the picture, and can't be used with `--svg -`.
+- **`--without`** sets aside the statement on a line, and **`--suppose`** adds one, as if at the story's end. The report, the answers, the picture and the exit code all follow that reading. The report and the picture both begin, after any title, with "Trial reading" and what was changed.
+
+If the story has mistakes, only those are reported, even on a line that's set aside. Otherwise every faulty option is. Either way, nothing else is printed or saved, and the exit code is 2.
+
 ## Reading the picture
 
 - The **reader's line** has a numbered stop for each episode that you listed. Between two stops, it says how the second's start lies against the first's.
@@ -61,13 +97,14 @@ You can also write `begins` for `starts`, `overlaps with`, and `is` or `happens`
 
 ## How sure it is
 
-Every proof about a story starts from the statements as they were read, and stops at the orders, circles and pixel positions that the program works out. Reading the text, and writing those as words and shapes, are only tested.
+Every proof about a story starts from the statements as they were read, and stops at the orders, circles, answers and pixel positions that the program works out. Reading the text and the options, and writing those as words and shapes, are only tested.
 
 Proved, for a story of any size:
 - What the program finds about the order of two edges is exact. It allows "before", "together" or "after" just if some timing that fits the statements has it. So no open order is taken as settled, and no settled one as open. That includes how each stop's start lies against the one before.
 - An edge is found to be sharp just if it can't change its order with any other.
 - Edges that are grouped at one moment coincide in every timing that fits.
 - Breaking the statements down into comparisons of edges neither adds nor loses anything.
+- A trial reading has the story's episodes and telling, and its statements in order, less those set aside, with the suppositions at the end. Every statement that comes or goes is in its list of changes. That the list is shown is only tested.
 - Turning the order into pixels keeps every statement true.
 - The reader's line has a place for each stop. The places run from left to right without touching, inside the margins. That each stop is drawn at its own place, in telling order, is only tested.
 
@@ -76,18 +113,21 @@ Proved of saving: the picture is only saved where the program has found no regul
 Checked on every run, before the result is shown. The program stops if a check fails, and it's proved that what passes has these properties:
 - The order that's chosen for the bars satisfies every statement, so the story is possible. That the report lists the same order is only tested.
 - No timing satisfies a circle's statements, and some timing satisfies the others if you drop any one. No two circles share a statement, and the story is possible without all of theirs.
+- A question is answered yes or no just if the statements force that. Those that are cited force it by themselves, and don't if you drop any one. What an open answer says of two edges is exact.
 - In a picture, every episode has a row. Two bars share any height only if one certainly follows the other, so none covers another.
 
 Only tested:
 - Each relation's definition, on which the proofs rest, matches the table above.
-- Those checks never fail, so every story gets either an order or a circle.
+- Those checks never fail, so every story gets either an order or a circle, and every question about a possible story gets an answer.
 - No fewer rows would do, and all the edges that must coincide are grouped together.
+- A reason is in the order that it was written, and is the first single statement if one would do. An open answer compares the right four pairs of edges.
+- The options. A question or a supposition reads as it would on a line of the story. Generated trial readings give the same report, exit code and bars as the edited story.
 - Reading the text. Generated stories are written in all the wordings above, and have to read back line for line. A line with two readings has to be refused, and so does a statement with a dash.
-- The report. Its telling order, turns, story order, open orders and circles are read back from its words.
-- The picture. Its stops, turns, links, badges, bars, rows, caps, fades, dotted lines, questions and rings are read back from the finished SVG.
-- The style sheet. Each rule that could reach a shape is compared with a short list of those that leave the fades, caps, links and dotted lines plain to see.
+- The report. Its telling order, turns, story order, open orders, circles and answers are read back from its words.
+- The picture. Its stops, turns, links, badges, bars, rows, caps, fades, dotted lines, questions, rings and a trial reading's changes are read back from the finished SVG.
+- The style sheet. Each rule that could reach a shape is compared with a short list of those that leave the fades, caps, links and dotted lines plain to see, and a trial reading's lines legible.
 - Saving the picture never replaces a story that begins with `<svg `, and does replace an earlier picture. The trial save takes no ordinary file for a stream.
 
 The tests compare with two slow models. One tries all 23,917 ways to time four episodes. The other deduces what follows in stories of up to fourteen, and is itself tested against the first. No test renders the SVG, and the widths of its text are estimates.
 
-There's no limit on a story's size, but time and memory grow roughly with its square. A thousand episodes take about a tenth of a second, and five thousand took up to 7 seconds and 700 MB.
+There's no limit on a story's size, but time and memory grow roughly with its square. A thousand episodes take about a tenth of a second, and five thousand took up to 7 seconds and 700 MB. An answer that cites 2,000 statements took under a second.

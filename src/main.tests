@@ -62,6 +62,38 @@ test "the sample stories get their verdicts" with scenarios {
   })
 }
 
+test "the README's argument is settled as it shows" with scenarios {
+  question = "--ask 'the quarrel before the wreck'"
+  with_tool(() => {
+    expect run_command(question, input: keeper).stdout == """
+      The Keeper's Daughter
+
+      Question 1: the quarrel before the wreck
+      Yes, because of
+        line 20: the wreck during the dark lamp: p. 7, "no light showed him the reef"
+        line 22: the quarrel before the dark lamp: p. 6, by Father's account
+
+      """
+
+    rival = "--without 22 --suppose 'the quarrel during the dark lamp'"
+    expect run_command("{question} {rival}", input: keeper).stdout == """
+      The Keeper's Daughter
+
+      Trial reading
+        without line 22: the quarrel before the dark lamp: p. 6, by Father's account
+        supposition 1: the quarrel during the dark lamp
+
+      Question 1: the quarrel before the wreck
+      Open, and this is what's known
+        the quarrel starts in any order with the wreck starts
+        the quarrel starts in any order with the wreck ends
+        the quarrel ends in any order with the wreck starts
+        the quarrel ends in any order with the wreck ends
+
+      """
+  })
+}
+
 test "input that can't be read exits with 2, and says why" with scenarios {
   with_tool(() => {
     expect run_command("x") == refusal("\"x\": no such file or folder")

@@ -17,9 +17,9 @@ title: The Keeper's Daughter
 # What the text tells us.
 the storm during childhood
 the dark lamp during the storm
-the wreck during the dark lamp
+the wreck during the dark lamp: p. 7, "no light showed him the reef"
 the quarrel during childhood
-the quarrel before the dark lamp
+the quarrel before the dark lamp: p. 6, by Father's account
 the city years starts when childhood ends
 the letter after the storm
 the letter before the ferry
