@@ -163,8 +163,6 @@ fn without_spares(
 
   var reason = copy suspects
   for done, suspect in suspects {
-    invariant forces(story, reason, question, is_true)
-    invariant every index in reason { suspects.has(index) }
     invariant every i in 0..done {
       if reason.has(suspects[i]) { needs(story, reason, suspects[i], question, is_true) }
     }

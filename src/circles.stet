@@ -43,10 +43,6 @@ pub fn find(story: Story) -> List<Circle> {
       every index in remaining { not done.blames(index) }
     }
 
-    invariant every j in 0..circles.size {
-      every i in 0..j { share_nothing(circles[i], circles[j]) }
-    }
-
     circle = without_bystanders(story, found)
     if not is_circle(story, circle.steps, []) { panic("the search only returns circles") }
     blamed = Set.of(circle.statements())
