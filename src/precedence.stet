@@ -114,10 +114,10 @@ pub fn Precedence.order(self, a: Edge, b: Edge) -> Order {
   }
 }
 
-// Whether an edge keeps its order with every other edge, however the story happened.
+// Whether an edge keeps its order with every edge that's shown, however the story happened.
 pub spec fn never_moves(story: Story, edge: Edge) -> Bool {
   every one: List<Span>, another: List<Span>, other: Edge {
-    if story.allows(one) and story.allows(another) and other.episode < story.names.size {
+    if story.allows(one) and story.allows(another) and story.shows(other.episode) {
       (time_of(edge, one) - time_of(other, one)).sign()
         == (time_of(edge, another) - time_of(other, another)).sign()
     }
@@ -129,7 +129,8 @@ pub fn Precedence.is_firm(self, edge: Edge) -> Bool {
   claim if has_timing(@story) and never_moves(@story, edge) { result }
 
   every episode in 0..@story.names.size {
-    @order(edge, start_of(episode)).is_settled and @order(edge, end_of(episode)).is_settled
+    (@order(edge, start_of(episode)).is_settled and @order(edge, end_of(episode)).is_settled)
+      or not @story.shows(episode)
   }
 }
 

@@ -53,3 +53,15 @@ test "in a larger story, an order allows exactly what can be deduced" (seed: u64
     expect precedence.is_firm(a) == edges.all(b => known.is_settled(a, b))
   }
 }
+
+test "a hidden episode softens no edge, and changes no order" (seed: u64) {
+  story = tales.hiding(tales.possible(seed), seed)
+  known = deduction.deduce(story.names.size, story.statements)
+  precedence = Precedence.of(story)
+  edges = deduction.edges_of(story.names.size)
+  for a in edges {
+    expect edges.all(b => possibilities(precedence.order(a, b)) == known.orders(a, b))
+    expect precedence.is_firm(a)
+      == edges.all(b => story.hidden.has(b.episode) or known.is_settled(a, b))
+  }
+}

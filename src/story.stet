@@ -37,6 +37,12 @@ pub data Story {
   telling: List<Stop>,
   statements: List<Statement>,
   changes: List<Change> = [],  // Only a trial reading has any, and `statements` reflects them.
+  // These get no edges or bars, but what's said of them still counts.
+  hidden: Set<Episode> = Set(),
+}
+
+pub fn Story.shows(self, episode: Episode) -> Bool {
+  episode < @names.size and not @hidden.has(episode)
 }
 
 // The beginning or the ending of an episode.

@@ -61,6 +61,17 @@ pub fn supposing(seed: u64) -> Story {
   trial.reading(story, Set.of(without), suppositions)
 }
 
+// Hides a few of the story's episodes or most of them, but never all.
+pub fn hiding(story: Story, seed: u64) -> Story {
+  var rng = random.new(seed ^ 1)
+  (spared, share) = (rng.below(story.names.size), rng.float())
+  episodes: List<Episode> = List.filled_by(story.names.size, episode => episode)
+  Story {
+    ..story,
+    hidden: Set.of(episodes.filter(episode => episode != spared and rng.chance(share))),
+  }
+}
+
 // Half of these are about whole episodes, since those may need a chain for each of their edges.
 pub fn questions(story: Story, seed: u64) -> List<Statement> {
   var rng = random.new(~seed)
