@@ -2,17 +2,18 @@
 import ./circles { Circle }
 import ./precedence { Order, Precedence, has_timing, is_exact, is_small_timing }
 import ./relations { Span }
-import ./story { Edge, Story, end_of, start_of, time_of }
+import ./story { Edge, Episode, Story, end_of, start_of, time_of }
 
 // Edges that certainly happen together. Edges that only might are in different instants.
 pub type Instant = List<Edge> where it.size > 0
 
+// The instants and the spans leave out the hidden episodes, though the precedence knows them all.
 pub type Chronology {
   pub readonly precedence: Precedence,
   pub readonly instants: List<Instant>,
-  pub readonly spans: List<Span>,  // For each episode, the indexes of its two instants.
+  pub readonly spans: Map<Episode, Span>,  // For each episode, the indexes of its two instants.
 }
-  claim @precedence.story.allows(@spans) and has_timing(@precedence.story)
+  claim @precedence.story.can_show(@spans) and has_timing(@precedence.story)
   claim every instant in @instants { always_coincide(@precedence.story, instant) }
 
 spec fn always_coincide(story: Story, edges: [Edge]) -> Bool {
@@ -41,32 +42,52 @@ pub fn judge(story: Story) -> Verdict {
   if not conflicts.is_empty() { return :impossible(conflicts) }
 
   precedence = Precedence.of(story)
-  instants = ordered_instants(precedence)
-  spans = spans_in(instants, story)
-  if not story.allows(spans) { panic("without a circle, the order fits every statement") }
-  prove is_small_timing(story, spans)
-  :possible(Chronology { precedence, instants, spans })
+  whole = ordered_instants(precedence)
+  timing = spans_in(whole, story)
+  if not story.allows(timing) { panic("without a circle, the order fits every statement") }
+  prove is_small_timing(story, timing)
+
+  times =
+    List.filled_by(whole.size, time => time).filter(time => story.shows(whole[time][0].episode))
+  instants: List<Instant> = times.map(time => whole[time].filter(edge => story.shows(edge.episode)))
+  :possible(Chronology { precedence, instants, spans: shown_spans(story, timing, times) })
 }
 
+// Orders every edge, with the shown ones as they'd be if no others were there. An instant's shown
+// edges come first in it.
 fn ordered_instants(precedence: Precedence) -> List<Instant> {
   claim every instant in result { always_coincide(precedence.story, instant) }
 
-  edges = List.filled_by(precedence.story.edge_count(), index => Edge.at_index(index))
-  var groups = List<(Int, Instant)>()
+  all = List.filled_by(precedence.story.edge_count(), index => Edge.at_index(index))
+  shown = all.filter(edge => precedence.story.shows(edge.episode))
+  hidden = all.filter(edge => not precedence.story.shows(edge.episode))
+  edges = shown + hidden
+  var groups = List<((Int, Int), Instant)>()
   for edge in edges {
     invariant every group in groups { always_coincide(precedence.story, group.1) }
 
     together = edges.filter(other => precedence.order(edge, other) is :same)
-    if together[0] == edge { groups.push((lateness(precedence, edges, edge), together)) }
+    if together[0] != edge { continue }
+
+    // In a tie, starts go first, so that unrelated episodes are drawn side by side and not in a
+    // line. Only hidden instants can tie and yet have an order, which the hidden edges then give
+    // them.
+    tiebreak = if precedence.story.shows(edge.episode) {
+      Int(edge.side is :end)
+    } else {
+      lateness(precedence, hidden, edge)
+    }
+
+    groups.push(((lateness(precedence, shown, edge), tiebreak), together))
   }
 
-  // In a tie, starts go first, so that unrelated episodes are drawn side by side and not in a line.
-  groups.sort_by(((score, instant)) => (score, instant[0].side is :end))
+  groups.sort_by(((scores, _)) => scores)
   groups.map(((_, instant)) => instant)
 }
 
-// Counts the edges that are known to be behind this one, less those ahead. That rises along every
-// link between instants, and puts an uncertain edge in the middle of the places it could be.
+// Counts those of the edges that are known to be behind this one, less those ahead. That never
+// falls along a link between instants, and rises if either has one of the edges. It puts an
+// uncertain edge in the middle of the places it could be.
 fn lateness(precedence: Precedence, edges: [Edge], edge: Edge) -> Int {
   edges.sum(other => match precedence.order(edge, other) {
     :later | :no_earlier => 1
@@ -84,6 +105,15 @@ fn spans_in(instants: [Instant], story: Story) -> List<Span> {
   List.filled_by(story.names.size, episode => Span {
     start: places[start_of(episode).index()],
     end: places[end_of(episode).index()],
+  })
+}
+
+// Replaces each time of a shown episode with its index among the times that are shown.
+fn shown_spans(story: Story, timing: [Span], times: [Int]) -> Map<Episode, Span> {
+  Map.of(story.shown_episodes(), episode => {
+    (some(start), some(end)) = (times.find(timing[episode].start), times.find(timing[episode].end))
+      else panic("a shown edge's instant is shown")
+    (episode, Span { start, end })
   })
 }
 

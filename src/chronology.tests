@@ -1,8 +1,10 @@
+import ./deduction
 import ./model { Saying }
 import ./samples { chronology_of, story_from }
+import ./tales
 
 fn places_in(lines: Str) -> List<(Int, Int)> {
-  chronology_of(story_from(lines)).spans.map(span => (span.start, span.end))
+  chronology_of(story_from(lines)).spans.map((_, span) => (span.start, span.end))
 }
 
 test "the order comes from the statements, and not from the telling" {
@@ -42,4 +44,20 @@ test "edges share an instant, or are firm, just if they always are" (
       expect chronology.precedence.is_firm(edge) == is_firm
     }
   }
+}
+
+test "hidden episodes that only each other put in order still fit" {
+  story = story_from("- a; - b; - c; - d; d before c; c meets b")
+  chronology = chronology_of(Story { ..story, hidden: Set.of([Episode(1), 2, 3]) })
+  expect chronology.instants == [[start_of(0)], [end_of(0)]]
+  expect chronology.spans == Map.of_pairs([(Episode(0), Span { start: 0, end: 1 })])
+}
+
+test "the shown edges are in the order that they'd have with no others there" (seed: u64) {
+  story = tales.hiding(tales.possible(seed), seed)
+  alone = deduction.shown_part(story)
+  (found, wanted) = (chronology_of(story), chronology_of(alone))
+  expect found.spans.values() == wanted.spans.values()
+  expect found.instants.map(instant => instant.map(edge => story.describe(edge)))
+    == wanted.instants.map(instant => instant.map(edge => alone.describe(edge)))
 }

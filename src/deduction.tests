@@ -1,8 +1,8 @@
 // A slow way to answer questions about stories that are too large to try every timing. It learns
 // what a statement says from `Relation.holds` alone, and shares no links or searches with the code.
 import ./model { Saying }
-import ./relations { Side, Span }
-import ./story { Edge, Episode, Statement, end_of, start_of }
+import ./relations { Comparison, Side, Span }
+import ./story { Edge, Episode, Statement, Stop, Story, end_of, start_of }
 
 // What's known of one edge against another, from the weakest to the strongest.
 type Bound = free | no_later | earlier
@@ -118,6 +118,40 @@ pub fn Deduction.largest_crowd(self, episodes: [Episode]) -> Int {
   })
 
   max(1 + @largest_crowd(rivals), @largest_crowd(episodes[1..]))
+}
+
+// A possible story as though its hidden episodes weren't there. It has no stop or name for them,
+// and states outright all that follows about the rest.
+pub fn shown_part(story: Story) -> Story {
+  known = deduce(story.names.size, story.statements)
+  kept = story.episodes().filter(episode => not story.hidden.has(episode))
+  var statements = List<Statement>()
+  for a in edges_of(kept.size) {
+    for b in edges_of(kept.size) {
+      (_, may_tie, may_follow) =
+        known.orders(Edge { ..a, episode: kept[a.episode] }, Edge { ..b, episode: kept[b.episode] })
+      if may_follow { continue }
+
+      comparison: Comparison = if may_tie { :no_later } else { :earlier }
+      statements.push(Statement {
+        subject: a.episode,
+        relation: :edges(a.side, comparison, b.side),
+        object: b.episode,
+        source: :line(statements.size + 1),
+        text: "",
+      })
+    }
+  }
+
+  Story {
+    title: story.title,
+    names: kept.map(episode => copy story.names[episode]),
+    telling: story.telling.filter_map(stop => Stop {
+      ..stop,
+      episode: try kept.find(stop.episode),
+    }),
+    statements,
+  }
 }
 
 test "deduction finds the same stories possible as trying every timing" (sayings: List<Saying>) {

@@ -20,10 +20,10 @@ spec fn is_sequence(story: Story, row: [Episode]) -> Bool {
   }
 }
 
-// Every episode has a row, and any two in one row are certainly in that order.
+// Just the episodes that are shown have a row, and any two in one row are certainly in that order.
 pub spec fn is_packing(story: Story, rows: [List<Episode>]) -> Bool {
   (every row in rows { is_sequence(story, row) }) and every episode in 0..story.names.size {
-    any row in rows { row.has(episode) }
+    story.shows(episode) == any row in rows { row.has(episode) }
   }
 }
 
@@ -32,7 +32,7 @@ pub fn pack(chronology: Chronology) -> List<List<Episode>> {
   claim is_packing(chronology.precedence.story, result)
 
   spans = chronology.spans
-  episodes: List<Episode> = List.filled_by(spans.size, episode => episode)
+  episodes = chronology.precedence.story.shown_episodes()
   by_start = episodes.sorted_by(episode => spans[episode].start)
 
   // Each ending that's paired with the next beginning in its row saves a row, so the largest

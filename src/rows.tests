@@ -50,3 +50,10 @@ test "a larger story's rows are in a certain order, and no fewer would do" (seed
 
   expect rows.size == known.largest_crowd(episodes)
 }
+
+test "the shown episodes are packed as though no others were there" (seed: u64) {
+  story = tales.hiding(tales.possible(seed), seed)
+  alone = deduction.shown_part(story)
+  expect pack(chronology_of(story)).map(row => row.map(episode => copy story.names[episode]))
+    == pack(chronology_of(alone)).map(row => row.map(episode => copy alone.names[episode]))
+}

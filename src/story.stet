@@ -45,6 +45,12 @@ pub fn Story.shows(self, episode: Episode) -> Bool {
   episode < @names.size and not @hidden.has(episode)
 }
 
+pub fn Story.episodes(self) -> List<Episode> { List.filled_by(@names.size, episode => episode) }
+
+pub fn Story.shown_episodes(self) -> List<Episode> {
+  @episodes().filter(episode => @shows(episode))
+}
+
 // The beginning or the ending of an episode.
 pub data Edge { episode: Episode, side: Side }
 
@@ -94,6 +100,23 @@ pub fn Statement.names(self, episode: Episode) -> Bool { episode == @subject or 
 
 pub spec fn time_of(edge: Edge, spans: [Span]) -> Int {
   if edge.episode < spans.size { spans[edge.episode].at(edge.side) } else { 0 }
+}
+
+// Whether each two edges of the shown spans are in the same order as they are in a whole timing.
+pub spec fn has_order_of(shown: Map<Episode, Span>, spans: [Span]) -> Bool {
+  every a: Edge, b: Edge {
+    if shown.has(a.episode) and shown.has(b.episode) {
+      (shown[a.episode].at(a.side) < shown[b.episode].at(b.side))
+        == (time_of(a, spans) < time_of(b, spans))
+    }
+  }
+}
+
+// Whether there's a span for just the episodes that are shown, in an order that they have in some
+// way that the whole story could have happened.
+pub spec fn Story.can_show(self, shown: Map<Episode, Span>) -> Bool {
+  (every episode: Episode { shown.has(episode) == @shows(episode) })
+    and any spans: List<Span> { @allows(spans) and has_order_of(shown, spans) }
 }
 
 pub spec fn keeps(spans: [Span], link: Link) -> Bool {

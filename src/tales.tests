@@ -65,10 +65,9 @@ pub fn supposing(seed: u64) -> Story {
 pub fn hiding(story: Story, seed: u64) -> Story {
   var rng = random.new(seed ^ 1)
   (spared, share) = (rng.below(story.names.size), rng.float())
-  episodes: List<Episode> = List.filled_by(story.names.size, episode => episode)
   Story {
     ..story,
-    hidden: Set.of(episodes.filter(episode => episode != spared and rng.chance(share))),
+    hidden: Set.of(story.episodes().filter(episode => episode != spared and rng.chance(share))),
   }
 }
 

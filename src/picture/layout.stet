@@ -13,10 +13,11 @@ pub const gap = 30
 // Links come down in lanes of this width.
 const lane_width = 20
 
+// A hidden episode has no row or bar, and its stops have no landing.
 pub data Layout {
   rows: List<List<Episode>>,
-  bars: List<Span>,     // The left and right of each episode's bar.
-  landings: List<Int>,  // For each position in the telling, the x at which its link meets its bar.
+  bars: Map<Episode, Span>,  // The left and right of each episode's bar.
+  landings: Map<Size, Int>,  // By position in the telling, the x at which a link meets its bar.
 }
 
 pub fn min_width(chronology: Chronology) -> Int {
@@ -26,11 +27,15 @@ pub fn min_width(chronology: Chronology) -> Int {
 
 pub fn arrange(chronology: Chronology, width: Int, stop_xs: [Int]) -> Layout {
   // The bars, measured in pixels, satisfy every statement.
-  claim chronology.precedence.story.allows(result.bars)
+  claim chronology.precedence.story.can_show(result.bars)
   claim rows.is_packing(chronology.precedence.story, result.rows)
 
   xs = spread(tightest_xs(chronology), width)
-  bars = chronology.spans.map(span => Span { start: xs[span.start], end: xs[span.end] })
+  var bars = Map<Episode, Span>()
+  for episode, span in chronology.spans {
+    bars[episode] = Span { start: xs[span.start], end: xs[span.end] }
+  }
+
   packed = rows.pack(chronology)
   landings = land_links(chronology.precedence.story, packed, bars, width, stop_xs)
   Layout { rows: packed, bars, landings }
@@ -82,11 +87,11 @@ fn spread(xs: [Int], width: Int) -> List<Int> {
 fn land_links(
   story: Story,
   packed: [List<Episode>],
-  bars: [Span],
+  bars: Map<Episode, Span>,
   width: Int,
   stop_xs: [Int],
-) -> List<Int> {
-  var landings = List.filled(story.telling.size, 0)
+) -> Map<Size, Int> {
+  var landings = Map<Size, Int>()
   var links_in = List.filled(width / lane_width, 0), bars_in = List.filled(width / lane_width, 0)
   for episode in packed.flat_map(row => row) {
     (first, last) = (bars[episode].start.ceil_div(lane_width), bars[episode].end / lane_width)

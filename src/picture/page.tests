@@ -259,15 +259,19 @@ test "the words between two stops allow just what the story does" (seed: u64) {
 }
 
 test "each link ends on its stop's bar, at a badge with that stop's number" (seed: u64) {
-  story = tales.possible(seed)
+  story = each(tales.possible(seed), tales.hiding(tales.possible(seed), seed))
   svg = picture_of(story)
   (stops, bars, badges) = (groups(svg, "stop"), groups(svg, "bar"), groups(svg, "badge"))
   links = lines_starting(svg, "<path class=\"link\"")
-  expect links.size == stops.size and badges.size == stops.size
-  for position, stop in stops {
+  linked = List
+    .filled_by(stops.size, position => position)
+    .filter(position => not story.hidden.has(story.telling[position].episode))
+  expect links.size == linked.size and badges.size == linked.size
+  for index, position in linked {
+    stop = stops[position]
     foot = number(stop, "circle", "cy") + number(stop, "circle", "r")
-    expect links[position].contains("\"M{number(stop, "circle", "cx")} {foot}C")
-    [x, y] = between(links[position], "L", "\"").words().filter_map(word => word.to_int())
+    expect links[index].contains("\"M{number(stop, "circle", "cx")} {foot}C")
+    [x, y] = between(links[index], "L", "\"").words().filter_map(word => word.to_int())
       else panic("a link ends at a point")
 
     reached = bars.filter(bar => {
@@ -543,4 +547,34 @@ test "a trial reading's lines stay in their box, even if each letter is as wide 
 
 test "the story as written isn't called a trial reading" (seed: u64) {
   expect not picture_of(tales.doubtful(seed)).lower_ascii().contains("trial reading")
+}
+
+// What each bar says by its name, its row, its caps and fades, and its edges' places among the
+// rest.
+fn bar_readings(svg: Str) -> List<Text> {
+  bars = groups(svg, "bar")
+  xs = bars.map(bar => span_of(bar).start) + bars.map(bar => span_of(bar).end)
+  ys = bars.map(bar => number(bar, "rect", "y"))
+  ties = lines_starting(svg.cut_text("As it happened").0, "<line class=\"tie\"")
+  bars.map(bar => {
+    edges = [(span_of(bar).start, "start", "0.00000"), (span_of(bar).end, "end", "1.00000")].map(
+      ((x, side, offset)) => (
+        xs.count(other => other < x),
+        bar.contains("firm {side}"),
+        number(bar, "stop offset=\"{offset}\"", "stop-opacity"),
+        ties.count(tie => number(tie, "line", "x1") == x),
+      )
+    )
+
+    "{name_in(bar)}, below {ys.count(y => y < number(bar, "rect", "y"))} bars: {edges}"
+  })
+}
+
+test "the bars and the questions are as though the hidden episodes weren't there" (seed: u64) {
+  story = tales.hiding(tales.possible(seed), seed)
+  (svg, alone) = (picture_of(story), picture_of(deduction.shown_part(story)))
+  expect bar_readings(svg) == bar_readings(alone)
+  expect svg.count("class=\"tie\"") == alone.count("class=\"tie\"")
+  expect texts_in(svg.cut_text("Left open").1 else "", "<t")
+    == texts_in(alone.cut_text("Left open").1 else "", "<t")
 }

@@ -26,16 +26,15 @@ pub fn draw(chronology: Chronology, top: Int, width: Int) -> Panel {
 
   var links = List<Html>(), badges = List<Html>()
   for position, stop in telling {
+    if not chronology.precedence.story.shows(stop.episode) { continue }
+
     (x, y, ink) = (plan.landings[position], ys[stop.episode], canvas.ink(stop.episode))
     links.push(draw_link(ink, (stop_xs[position], top), fan_bottom, (x, y)))
     badges.push(draw_badge(ink, position, x, y))
   }
 
   ties = draw_ties(chronology, plan, ys)
-  bars = List.filled_by(
-    plan.bars.size,
-    episode => draw_bar(chronology.precedence, episode, plan.bars[episode], ys[episode]),
-  )
+  bars = plan.bars.map((episode, bar) => draw_bar(chronology.precedence, episode, bar, ys[episode]))
   axis = draw_axis(fan_bottom + 12 + plan.rows.size * row_pitch, width)
   Panel { drawing: "{links}{ties}{bars}{badges}{axis.drawing}", bottom: axis.bottom }
 }
@@ -43,23 +42,21 @@ pub fn draw(chronology: Chronology, top: Int, width: Int) -> Panel {
 spec fn are_level(a: Int, b: Int) -> Bool { a - bar_height <= b <= a + bar_height }
 
 // The top of each episode's bar.
-fn bar_tops(story: Story, plan: Layout, top: Int) -> List<Int> {
-  proved require story.allows(plan.bars), is_packing(story, plan.rows)
-  claim result.size == story.names.size
+fn bar_tops(story: Story, plan: Layout, top: Int) -> Map<Episode, Int> {
+  proved require story.can_show(plan.bars), is_packing(story, plan.rows)
+  claim every episode: Episode { result.has(episode) == story.shows(episode) }
 
   // Two bars share any height only if one certainly follows the other, and then neither is covered.
-  claim every a in 0..result.size {
-    every b in 0..a {
-      if are_level(result[a], result[b]) {
-        (always_precedes(story, a, b) or always_precedes(story, b, a))
-          and (plan.bars[a].end <= plan.bars[b].start or plan.bars[b].end <= plan.bars[a].start)
-      }
+  claim every a: Episode, b: Episode {
+    if a != b and story.shows(a) and story.shows(b) and are_level(result[a], result[b]) {
+      (always_precedes(story, a, b) or always_precedes(story, b, a))
+        and (plan.bars[a].end <= plan.bars[b].start or plan.bars[b].end <= plan.bars[a].start)
     }
   }
 
-  List.filled_by(plan.bars.size, episode => {
-    index = plan.rows.find_where(row => row.has(episode)) else panic("every episode has a row")
-    top + index * row_pitch
+  Map.of(story.shown_episodes(), episode => {
+    index = plan.rows.find_where(row => row.has(episode)) else panic("every bar has a row")
+    (episode, top + index * row_pitch)
   })
 }
 
@@ -119,7 +116,7 @@ fn draw_cap(side: Side, ink: Str, x: Int, y: Int) -> Html {
 }
 
 // Joins the edges that certainly coincide, which would be hard to see if they're soft or far apart.
-fn draw_ties(chronology: Chronology, plan: Layout, ys: [Int]) -> List<Html> {
+fn draw_ties(chronology: Chronology, plan: Layout, ys: Map<Episode, Int>) -> List<Html> {
   var ties = List<Html>()
   for instant in chronology.instants {
     if instant.size == 1 { continue }
