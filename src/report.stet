@@ -17,7 +17,11 @@ pub fn write(story: Story, verdict: Verdict, questions: [Statement] = []) -> Tex
       heading = "Question {index + 1}: {question.text}"
       sections.push([heading] + answer_to(chronology, question))
     }
-    :possible(chronology) => sections += [telling_order(story, verdict), story_order(chronology)]
+    :possible(chronology) => {
+      sections.push(telling_order(story, verdict))
+      if not story.hidden.is_empty() { sections.push(hidden_episodes(story)) }
+      sections.push(story_order(chronology))
+    }
     :impossible(circles) => {
       sections.push(telling_order(story, verdict))
       for circle in circles { sections.push(conflict(story, circle)) }
@@ -67,6 +71,13 @@ fn telling_order(story: Story, verdict: Verdict) -> List<Text> {
   }
 
   lines
+}
+
+pub const hidden_heading = "Hidden episodes"
+
+fn hidden_episodes(story: Story) -> List<Text> {
+  heading: Text = hidden_heading
+  [heading] + story.hidden_names().map(name => "  {name}")
 }
 
 fn story_order(chronology: Chronology) -> List<Text> {

@@ -91,6 +91,9 @@ test "runs of places are shortened" { expect labels([0, 2, 3, 4, 6, 7]) == "[1, 
 
 test "a name can't send codes to the terminal" {
   expect not report_on("title: \u{1b}[2J; - \u{1b}[2J").contains("\u{1b}")
+
+  story = Story { ..story_from("- \u{1b}[2J; - b"), hidden: Set.of([0]) }
+  expect not write(story, chronology.judge(story)).contains("\u{1b}")
 }
 
 // The rest of these tests read a generated story's report back, and compare it with the model.
@@ -177,6 +180,34 @@ test "the story order says of each two edges just what the statements do" (seed:
   }
 
   expect section[0].contains("the only one that fits") == places.all(place => not place.has_mark)
+}
+
+test "hiding changes only the story order, and the section before that names all that it lacks" (
+  seed: u64,
+) {
+  whole = tales.possible(seed)
+  story = tales.hiding(whole, seed)
+  if story.hidden.is_empty() { return }
+
+  [telling, hidden, order] = sections_of(story) else panic("there's a section for what's hidden")
+  expect telling == sections_of(whole)[0] and order == sections_of(deduction.shown_part(story))[1]
+
+  edges = List
+    .filled_by(order.size - 1, i => read_place(story, i + 1, order[i + 1]))
+    .flat_map(place => place.edges)
+  lacking = story.episodes().filter(episode => not edges.any(edge => edge.episode == episode))
+  expect Set.of(lacking) == story.hidden
+  expect hidden[0] == "Hidden episodes"
+    and hidden[1..] == lacking.map(episode => copy story.names[episode])
+}
+
+test "hiding changes no answer and no conflict" (seed: u64) {
+  whole = each(tales.possible(seed), tales.supposing(seed))
+  (story, questions) = (tales.hiding(whole, seed), tales.questions(whole, seed))
+  expect sections_of(story, questions) == sections_of(whole, questions)
+  if not deduction.deduce(whole.names.size, whole.statements).is_possible() {
+    expect sections_of(story) == sections_of(whole)
+  }
 }
 
 fn read_step(story: Story, line: Str) -> ShownStep {

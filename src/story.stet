@@ -51,6 +51,17 @@ pub fn Story.shown_episodes(self) -> List<Episode> {
   @episodes().filter(episode => @shows(episode))
 }
 
+// In the order that they were first listed.
+pub fn Story.hidden_names(self) -> List<Text> {
+  // Every episode is either shown or named here.
+  claim every episode, name in @names { @shows(episode) or result.has(name) }
+  claim every name in result {
+    any episode in 0..@names.size { @names[episode] == name and not @shows(episode) }
+  }
+
+  @episodes().filter(episode => not @shows(episode)).map(episode => copy @names[episode])
+}
+
 // The beginning or the ending of an episode.
 pub data Edge { episode: Episode, side: Side }
 
