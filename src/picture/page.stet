@@ -14,8 +14,8 @@ import ./timeline
 const style: Html = embed "style.html"
 const min_width = 1000
 
-// A line of a trial reading's changes. It leaves room for letters that are wider than estimated.
-const change_width = 660
+// A line of a change or a hidden name. It leaves room for letters that are wider than estimated.
+const entry_width = 660
 
 pub fn draw(story: Story, verdict: Verdict) -> Text {
   proved require verdict.is_about(story)
@@ -29,6 +29,7 @@ pub fn draw(story: Story, verdict: Verdict) -> Text {
   match verdict {
     :possible(chronology) => {
       panels.push(timeline.draw(chronology, bottom_of(panels), width))
+      if not story.hidden.is_empty() { panels.push(draw_hidden(story, bottom_of(panels))) }
       panels.push(questions.draw(chronology, bottom_of(panels), width))
     }
     :impossible(circles) => for circle in circles {
@@ -52,26 +53,43 @@ fn draw_title(story: Story, width: Int) -> Panel {
 }
 
 // However wide the picture is, these lines keep to its left, so they can be read without scrolling.
-fn draw_trial(story: Story, top: Int, width: Int) -> Panel {
-  (box_top, x) = (top + 14, margin + 24)
-  var y = box_top + 34, changes = List<Html>()
-  for change in story.changes {
+fn draw_entries(class: Str, entries: [Text], x: Int, top: Int) -> Panel {
+  var drawing: Html = "", y = top
+  for entry in entries {
     var lines = List<Html>()
-    for index, line in lettering.wrap(report.change_words(change), 13, change_width) {
+    for index, line in lettering.wrap(entry, 13, entry_width) {
       y += 20
       lines.push("<text x=\"{if index == 0 { x } else { x + 16 }}\" y=\"{y}\">{line}</text>")
     }
 
-    changes.push("<g class=\"change\">{lines}</g>\n")
+    drawing.add("<g class=\"{class}\">{lines}</g>\n")
   }
 
-  bottom = y + 18
+  Panel { drawing, bottom: y }
+}
+
+fn draw_trial(story: Story, top: Int, width: Int) -> Panel {
+  (box_top, x) = (top + 14, margin + 24)
+  changes = draw_entries(
+    "change",
+    story.changes.map(change => report.change_words(change)),
+    x,
+    box_top + 34,
+  )
+  bottom = changes.bottom + 18
   drawing: Html = """
     <rect class="trial" x="{margin}" y="{box_top}" width="{width - 2 * margin}" height="{bottom - box_top}" rx="10" fill="#fdf0c4" stroke="#7d5f00"/>
     <text class="heading" x="{x}" y="{box_top + 30}">{report.trial_heading}</text>
-    {changes}
+    {changes.drawing}
     """
   Panel { drawing, bottom }
+}
+
+fn draw_hidden(story: Story, top: Int) -> Panel {
+  remark = "sharp edges and what's left open speak only of the bars that are shown"
+  heading = canvas.heading(top + 42, report.hidden_heading, remark)
+  names = draw_entries("hidden", story.hidden_names(), margin, top + 46)
+  Panel { drawing: "{heading}{names.drawing}", bottom: names.bottom }
 }
 
 fn frame(story: Story, width: Int, panels: [Panel]) -> Text {

@@ -578,3 +578,59 @@ test "the bars and the questions are as though the hidden episodes weren't there
   expect texts_in(svg.cut_text("Left open").1 else "", "<t")
     == texts_in(alone.cut_text("Left open").1 else "", "<t")
 }
+
+test "hiding only dims stops on the reader's line, and changes no ring" (seed: u64) {
+  whole = each(tales.possible(seed), tales.doubtful(seed))
+  story = tales.hiding(whole, seed)
+  (svg, plain) = (picture_of(story), picture_of(whole))
+  (stops, plain_stops) = (groups(svg, "stop"), groups(plain, "stop"))
+  expect stops.size == story.telling.size
+  for position, stop in story.telling {
+    // A narrower picture may break a caption's lines elsewhere.
+    expect texts_in(stops[position], "<text").join(" ")
+      == texts_in(plain_stops[position], "<text").join(" ")
+    expect stops[position].contains("bystander")
+      == (story.hidden.has(stop.episode) or plain_stops[position].contains("bystander"))
+  }
+
+  expect texts_in(svg, "<text class=\"turn") == texts_in(plain, "<text class=\"turn")
+  expect conflict_boxes(svg) == conflict_boxes(plain)
+}
+
+test "bars that lack an episode say which, and no other picture does" (seed: u64) {
+  story = tales.hiding(each(tales.possible(seed), tales.supposing(seed)), seed)
+  svg = picture_of(story)
+  drawn = groups(svg, "bar").map(bar => name_in(bar))
+  lacking = story.names.filter(name => not drawn.is_empty() and not drawn.has(name))
+  expect groups(svg, "hidden").map(group => texts_in(group, "<text").join(" ")) == lacking
+  expect svg.count(">Hidden episodes<") == Int(not lacking.is_empty())
+}
+
+test "hidden names are shown whole, between the bars' legend and the questions" {
+  name = each(
+    "taxes",
+    "the reef took him and ".repeat(30).trim(),
+    "W".repeat(300),
+    "—".repeat(300),
+    "<b>",
+  )
+  story = Story { ..story_from("- {name}; - a; - b; - c"), hidden: Set.of([3, 0]) }
+  svg = picture_of(story)
+  hidden = groups(svg, "hidden")
+  expect hidden.map(group => texts_in(group, "<text").join("").replace(" ", ""))
+    == [name.replace(" ", "").replace("<b>", "&lt;b&gt;"), "c"]
+
+  legend = svg.cut_text("<g transform=\"translate(40 ").1 else panic("the bars have a legend")
+  (some(legend_top), some(below)) =
+    (legend.cut(')').0.to_int(), legend.cut_text("</g>").1) else panic("it's placed")
+  expect texts_in(below, "<tspan class=\"heading\"") == ["Hidden episodes", "Left open"]
+
+  ys = [legend_top + 16] + baselines_in(below) + [number(svg, "svg", "height")]
+  expect ys[1] < ys[0] + 60 and every i in 1..ys.size { ys[i - 1] + 16 <= ys[i] }
+  for text in hidden.join("").split_text("<text").list()[1..] {
+    // No letter here is wider than the font's size.
+    words = between(text, ">", "<")
+    length = max(lettering.width(words, 13), 13 * (words.count("—") + words.count("W")))
+    expect margin <= number("<text{text}", "text", "x") < 1000 - margin - length
+  }
+}

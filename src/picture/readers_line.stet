@@ -47,7 +47,8 @@ pub fn draw(story: Story, verdict: Verdict, top: Int, width: Int) -> Panel {
     """)
   for position, stop in story.telling {
     shapes = draw_stop(position, stop.episode, captions[position], xs[position], y)
-    class = if is_bystander(verdict, stop.episode) { "stop bystander" } else { "stop" }
+    is_dimmed = not story.shows(stop.episode) or is_bystander(verdict, stop.episode)
+    class = if is_dimmed { "stop bystander" } else { "stop" }
     drawing.add("<g class=\"{class}\">{shapes}</g>\n")
   }
 

@@ -146,9 +146,17 @@ test "the style sheet hides no fade, cap, link or dotted line" (seed: u64) {
   for svg in samples() + [picture_of(tales.possible(seed))] { check_sheet(svg) }
 }
 
-fn check_trial(svg: Str) {
+// Checks the shapes that say that a picture is of a trial reading, or hides some episodes.
+fn check_caveats(svg: Str) {
   for said in declarations_in(svg) {
-    for (name, class) in [("rect", "trial"), ("g", "change"), ("text", "heading"), ("text", "")] {
+    for (name, class) in [
+      ("rect", "trial"),
+      ("g", "change"),
+      ("g", "hidden"),
+      ("text", "heading"),
+      ("tspan", "heading"),
+      ("text", ""),
+    ] {
       element = Element { name, classes: [class] }
       if said.selectors.split(',').any(selector => may_match(selector, element))
           and (not is_harmless(element, said.property, said.value)
@@ -160,10 +168,19 @@ fn check_trial(svg: Str) {
 }
 
 test "the style sheet leaves a trial reading's heading and lines legible" {
-  check_trial(picture_of(tales.supposing(0)))
+  check_caveats(picture_of(tales.supposing(0)))
 
   rule = each(`.change { display: none }`, `.change text { fill: #fff }`, `.trial { fill: #000 }`)
-  expect check_trial(with_rule(rule)) fails :harmful(_, _)
+  expect check_caveats(with_rule(rule)) fails :harmful(_, _)
+}
+
+test "the style sheet leaves the hidden episodes' heading and names legible" {
+  svg = picture_of(Story { ..story_from("- wake; - storm"), hidden: Set.of([0]) })
+  check_sheet(svg)
+  check_caveats(svg)
+
+  rule = each(`.hidden { display: none }`, `.hidden text { fill: #fff }`, `tspan { fill: #fff }`)
+  expect check_caveats(with_rule(rule)) fails :harmful(_, _)
 }
 
 // The rest of these tests try the check itself, on edited sheets.
