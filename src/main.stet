@@ -15,6 +15,7 @@ data Options {
   ask: List<Text>,       // say whether this is true, and why, in place of the orders
   without: List<Text>,   // set aside the statement on this line
   suppose: List<Text>,   // add a statement, as if at the story's end
+  hide: List<Text>,      // leave this episode out of the story order and the bars
 }
 
 Options is cli.Cli {
@@ -22,7 +23,8 @@ Options is cli.Cli {
   svg as "--svg OUT",
   ask as "--ask STATEMENT",
   without as "--without LINE",
-  suppose as "--suppose STATEMENT"
+  suppose as "--suppose STATEMENT",
+  hide as "--hide EPISODE"
 }
 
 table Exit    | code: u8 {
@@ -133,6 +135,7 @@ fn main() -> u8 {
     without: options.without,
     suppositions: options.suppose,
     questions: options.ask,
+    hidden: options.hide,
     is_picture_only: options.svg is some(target) and target.path() is none,
   }
 

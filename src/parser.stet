@@ -193,6 +193,14 @@ pub fn Names.parse_statement(self, source: Source, text: Str) -> Statement {
   @statement_in(source, line)
 }
 
+// Finds the episode for a name that's given apart from the story, as a statement would.
+pub fn Names.episode_named(self, text: Str) -> Episode {
+  if has_unusual_break(text) { fail Problem.unusual_line_break }
+
+  name = unicode.words(text).join(" ")
+  @episodes_by_key.get(keys_of(name)) else fail Problem.unknown_episode(name.trim_end_chars("."))
+}
+
 fn Names.statement_in(self, source: Source, line: Str) -> Statement {
   (words, rest) = cut_at_colon(line)
   text: Text = if rest is some(evidence) and not evidence.is_empty() {

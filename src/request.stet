@@ -1,6 +1,6 @@
 // Reads what the command line says about a story.
 import ./parser { Names }
-import ./story { Source, Statement, Story }
+import ./story { Episode, Source, Statement, Story }
 import ./trial
 
 // The lists hold each option's values as they were typed.
@@ -8,6 +8,7 @@ pub data Request {
   without: List<Text> = [],
   suppositions: List<Text> = [],
   questions: List<Text> = [],
+  hidden: List<Text> = [],
   is_picture_only: Bool = false,
 }
 
@@ -27,9 +28,11 @@ pub fn Request.apply(self, story: Story) -> Inquiry {
   names = Names.of(story)
   suppositions = statements_of(names, @suppositions, number => :supposition(number), edit faults)
   questions = statements_of(names, @questions, number => :question(number), edit faults)
+  hidden = episodes_of(names, @hidden, edit faults)
+  if hidden.size == story.names.size { faults.push("--hide leaves no episode to show") }
   if not faults.is_empty() { fail Faulty { messages: faults } }
 
-  Inquiry { story: trial.reading(story, without, suppositions), questions }
+  Inquiry { story: Story { ..trial.reading(story, without, suppositions), hidden }, questions }
 }
 
 fn lines_of(story: Story, values: [Text], edit faults: List<Text>) -> Set<Source> {
@@ -66,4 +69,15 @@ fn statements_of(
   }
 
   statements
+}
+
+fn episodes_of(names: Names, values: [Text], edit faults: List<Text>) -> Set<Episode> {
+  var episodes = Set<Episode>()
+  for index, value in values {
+    _ = episodes.add(names.episode_named(value)) catch problem {
+      faults.push("hide {index + 1}: {problem.message()}")
+    }
+  }
+
+  episodes
 }
