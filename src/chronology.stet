@@ -2,7 +2,7 @@
 import ./circles { Circle }
 import ./precedence { Order, Precedence, has_timing, is_exact, is_small_timing }
 import ./relations { Span }
-import ./story { Edge, Episode, Story, end_of, start_of, time_of }
+import ./story { Edge, Episode, Story, end_of, has_order_of, start_of, time_of }
 
 // Edges that certainly happen together. Edges that only might are in different instants.
 pub type Instant = List<Edge> where it.size > 0
@@ -15,12 +15,23 @@ pub type Chronology {
 }
   claim @precedence.story.can_show(@spans) and has_timing(@precedence.story)
   claim every instant in @instants { always_coincide(@precedence.story, instant) }
+  claim every instant in @instants { are_shown(@precedence.story, instant) }
+
+spec fn are_shown(story: Story, edges: [Edge]) -> Bool {
+  every edge in edges { story.shows(edge.episode) }
+}
 
 spec fn always_coincide(story: Story, edges: [Edge]) -> Bool {
   every spans: List<Span> {
     if story.allows(spans) {
       every edge in edges { time_of(edge, spans) == time_of(edges[0], spans) }
     }
+  }
+}
+
+pub spec fn is_rising(xs: [Int]) -> Bool {
+  every j in 0..xs.size {
+    every i in 0..j { xs[i] < xs[j] }
   }
 }
 
@@ -49,7 +60,7 @@ pub fn judge(story: Story) -> Verdict {
 
   times =
     List.filled_by(whole.size, time => time).filter(time => story.shows(whole[time][0].episode))
-  instants: List<Instant> = times.map(time => whole[time].filter(edge => story.shows(edge.episode)))
+  instants = times.map(time => shown_edges(story, whole[time]))
   :possible(Chronology { precedence, instants, spans: shown_spans(story, timing, times) })
 }
 
@@ -97,6 +108,10 @@ fn lateness(precedence: Precedence, edges: [Edge], edge: Edge) -> Int {
 }
 
 fn spans_in(instants: [Instant], story: Story) -> List<Span> {
+  claim every span in result {
+    0 <= span.start <= instants.size and 0 <= span.end <= instants.size
+  }
+
   var places = List.filled(story.edge_count(), 0)
   for place, instant in instants {
     for edge in instant { places[edge.index()] = place }
@@ -108,13 +123,44 @@ fn spans_in(instants: [Instant], story: Story) -> List<Span> {
   })
 }
 
+fn shown_edges(story: Story, instant: Instant) -> Instant {
+  proved require always_coincide(story, instant)
+  claim always_coincide(story, result) and are_shown(story, result)
+
+  instant.filter(edge => story.shows(edge.episode))
+}
+
 // Replaces each time of a shown episode with its index among the times that are shown.
 fn shown_spans(story: Story, timing: [Span], times: [Int]) -> Map<Episode, Span> {
-  Map.of(story.shown_episodes(), episode => {
-    (some(start), some(end)) = (times.find(timing[episode].start), times.find(timing[episode].end))
-      else panic("a shown edge's instant is shown")
-    (episode, Span { start, end })
-  })
+  proved require story.allows(timing), is_rising(times)
+  claim story.can_show(result)
+
+  var places = Map<Int, Size>()
+  for place, time in times {
+    invariant every key: Int {
+      if places.has(key) { places[key] < times.size and times[places[key]] == key }
+    }
+
+    places[time] = place
+  }
+
+  var spans = Map<Episode, Span>()
+  for episode, span in timing {
+    invariant every other: Episode { spans.has(other) == (other < episode and story.shows(other)) }
+    invariant every edge: Edge {
+      if spans.has(edge.episode) {
+        index = spans[edge.episode].at(edge.side)
+        0 <= index < times.size and times[index] == time_of(edge, timing)
+      }
+    }
+
+    if story.shows(episode) {
+      spans[episode] = Span { start: places[span.start], end: places[span.end] }
+    }
+  }
+
+  prove has_order_of(spans, timing)
+  spans
 }
 
 // What's known of the order of the instants at two indexes.

@@ -52,6 +52,8 @@ pub fn pack(chronology: Chronology) -> List<List<Episode>> {
 
   var rows = List<List<Episode>>()
   for leftmost in by_start {
+    invariant every row in rows { is_sequence(chronology.precedence.story, row) }
+
     if partners[start_of(leftmost).index()] is none {
       rows.push(row_from(chronology, leftmost, partners))
     }
@@ -65,6 +67,14 @@ pub fn pack(chronology: Chronology) -> List<List<Episode>> {
 
   if rows.flat_map(row => row).sorted() != episodes {
     panic("a matching puts each episode in one row")
+  }
+
+  prove every episode: Episode {
+    rows.flat_map(row => row).has(episode) == episodes.has(episode)
+  }
+
+  prove every episode: Episode {
+    episodes.has(episode) == any row in rows { row.has(episode) }
   }
 
   rows

@@ -48,6 +48,8 @@ pub fn Story.shows(self, episode: Episode) -> Bool {
 pub fn Story.episodes(self) -> List<Episode> { List.filled_by(@names.size, episode => episode) }
 
 pub fn Story.shown_episodes(self) -> List<Episode> {
+  claim every episode: Episode { result.has(episode) == @shows(episode) }
+
   @episodes().filter(episode => @shows(episode))
 }
 
@@ -128,6 +130,32 @@ pub spec fn has_order_of(shown: Map<Episode, Span>, spans: [Span]) -> Bool {
 pub spec fn Story.can_show(self, shown: Map<Episode, Span>) -> Bool {
   (every episode: Episode { shown.has(episode) == @shows(episode) })
     and any spans: List<Span> { @allows(spans) and has_order_of(shown, spans) }
+}
+
+// Whether the statement is true of these spans, if both of its episodes have one.
+pub spec fn Statement.holds_of(self, shown: Map<Episode, Span>) -> Bool {
+  if shown.has(@subject) and shown.has(@object) { @relation.holds(shown[@subject], shown[@object]) }
+}
+
+// A relation only compares edges, so it's true of any spans that are in the same order.
+pub proof fn Story.shown_spans_fit(self, shown: Map<Episode, Span>) {
+  require @can_show(shown)
+  claim every said in @statements { said.holds_of(shown) }
+
+  prove every spans: List<Span>, said: Statement {
+    if has_order_of(shown, spans) and said.holds(spans) { said.holds_of(shown) }
+  } by {
+    prove every left: Side, right: Side {
+      if shown.has(said.subject) and shown.has(said.object) {
+        (a, b) =
+          (Edge { episode: said.subject, side: left }, Edge { episode: said.object, side: right })
+        (shown[said.subject].at(left) < shown[said.object].at(right))
+            == (time_of(a, spans) < time_of(b, spans))
+          and (shown[said.subject].at(left) > shown[said.object].at(right))
+            == (time_of(a, spans) > time_of(b, spans))
+      }
+    }
+  }
 }
 
 pub spec fn keeps(spans: [Span], link: Link) -> Bool {

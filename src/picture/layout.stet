@@ -1,8 +1,8 @@
 // Where the bars go, and where the links from the reader's line land on them.
-import ../chronology { Chronology }
+import ../chronology { Chronology, is_rising }
 import ../relations { Span }
 import ../rows
-import ../story { Episode, Story }
+import ../story { Edge, Episode, Story, has_order_of }
 import ./canvas { margin }
 import ./lettering
 
@@ -26,25 +26,44 @@ pub fn min_width(chronology: Chronology) -> Int {
 }
 
 pub fn arrange(chronology: Chronology, width: Int, stop_xs: [Int]) -> Layout {
-  // The bars, measured in pixels, satisfy every statement.
+  // The bars, measured in pixels, satisfy every statement about them, and leave the hidden episodes
+  // a way to satisfy the rest.
   claim chronology.precedence.story.can_show(result.bars)
+  claim every said in chronology.precedence.story.statements { said.holds_of(result.bars) } by {
+    chronology.precedence.story.shown_spans_fit(result.bars)
+  }
+
   claim rows.is_packing(chronology.precedence.story, result.rows)
 
   xs = spread(tightest_xs(chronology), width)
-  var bars = Map<Episode, Span>()
-  for episode, span in chronology.spans {
-    bars[episode] = Span { start: xs[span.start], end: xs[span.end] }
-  }
-
+  bars = bars_at(chronology, xs)
   packed = rows.pack(chronology)
   landings = land_links(chronology.precedence.story, packed, bars, width, stop_xs)
   Layout { rows: packed, bars, landings }
 }
 
-spec fn is_rising(xs: [Int]) -> Bool {
-  every j in 0..xs.size {
-    every i in 0..j { xs[i] < xs[j] }
+fn bars_at(chronology: Chronology, xs: [Int]) -> Map<Episode, Span> {
+  proved require is_rising(xs)
+  claim chronology.precedence.story.can_show(result)
+
+  bars = Map.of(chronology.precedence.story.shown_episodes(), episode => {
+    span = chronology.spans[episode]
+    (episode, Span { start: xs[span.start], end: xs[span.end] })
+  })
+
+  prove every episode: Episode { bars.has(episode) == chronology.spans.has(episode) }
+  prove every edge: Edge {
+    if bars.has(edge.episode) {
+      place = chronology.spans[edge.episode].at(edge.side)
+      0 <= place < xs.size and bars[edge.episode].at(edge.side) == xs[place]
+    }
   }
+
+  prove every spans: List<Span> {
+    if has_order_of(chronology.spans, spans) { has_order_of(bars, spans) }
+  }
+
+  bars
 }
 
 // Puts each instant as far left as it can go, while every bar has room for its name and its links.

@@ -54,10 +54,24 @@ fn bar_tops(story: Story, plan: Layout, top: Int) -> Map<Episode, Int> {
     }
   }
 
-  Map.of(story.shown_episodes(), episode => {
+  var tops = Map<Episode, Int>()
+  for episode in 0..story.names.size {
+    invariant every other: Episode { tops.has(other) == (other < episode and story.shows(other)) }
+    invariant every other: Episode {
+      if tops.has(other) {
+        any index in 0..plan.rows.size {
+          plan.rows[index].has(other) and tops[other] == top + index * row_pitch
+        }
+      }
+    }
+
+    if not story.shows(episode) { continue }
+
     index = plan.rows.find_where(row => row.has(episode)) else panic("every bar has a row")
-    (episode, top + index * row_pitch)
-  })
+    tops[episode] = top + index * row_pitch
+  }
+
+  tops
 }
 
 // Curves across as far down as `bend`, and then drops straight to the bar.
