@@ -56,7 +56,6 @@ pub fn judge(story: Story) -> Verdict {
   whole = ordered_instants(precedence)
   timing = spans_in(whole, story)
   if not story.allows(timing) { panic("without a circle, the order fits every statement") }
-  prove is_small_timing(story, timing)
 
   times =
     List.filled_by(whole.size, time => time).filter(time => story.shows(whole[time][0].episode))

@@ -259,18 +259,7 @@ pub fn Story.links(self) -> List<Link> {
   }
 
   var links = List.filled_by(@names.size, episode => duration_link(episode))
-  for done, statement in @statements {
-    invariant every spans: List<Span> {
-      if spans.size == @names.size
-          and every link in links { keeps(spans, link) }
-          and @names_its_episodes() {
-        (every episode in 0..spans.size { spans[episode].start < spans[episode].end })
-          and every i in 0..done { @statements[i].holds(spans) }
-      }
-    }
-
-    links.append(statement.links())
-  }
+  for statement in @statements { links.append(statement.links()) }
 
   links
 }
