@@ -25,6 +25,15 @@ chain overlaps | "$PROGRAM" --svg picture.svg > report
 has_lines 2000 '<g class="bar">'
 has_lines 0 'firm start'
 
+# With every other episode hidden, each order that's shown follows only through a hidden one.
+every_other=$(awk 'BEGIN { for (i = 1; i < 2000; i += 2) print "--hide e" i }')
+for phrase in before during meets; do
+  { chain "$phrase"; echo '- rumor'; } | "$PROGRAM" --hide rumor $every_other --svg picture.svg > report
+  has_lines 1000 'firm start'
+  has_lines 1001 '<g class="hidden">'
+  grep -qF 'the only one that fits' report
+done
+
 code=0
 { chain before; echo 'e2000 before e1'; } | "$PROGRAM" --svg picture.svg > report || code=$?
 [ "$code" = 1 ]
