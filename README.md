@@ -88,10 +88,45 @@ So the case rests on his word. All three options may be repeated.
 
 If the story has mistakes, only those are reported, even on a line that's set aside. Otherwise every faulty option is. Either way, nothing else is printed or saved, and the exit code is 2.
 
+## Hiding an episode
+
+One loosely placed episode blurs all of its neighbors. In stories/emily.story, little says when the taxes were remitted, so it leaves the smell and Homer's return soft at both ends. Hide that episode for a clean handout, without editing the story.
+
+    $ tmp/storytime stories/emily.story --hide "taxes remitted" --svg tmp/emily.svg
+    A Rose for Emily
+
+    Telling order
+      1. the funeral
+      2. taxes remitted: the Colonel's tale (starts earlier)
+      3. the smell (earlier or later?)
+      4. father's death (starts earlier)
+      5. Homer's return (starts later)
+      6. the funeral (starts later)
+
+    Hidden episodes
+      taxes remitted
+
+    Story order: the only one that fits
+      [1]   father's death starts
+      [2]   father's death ends
+      [3]   Homer's return starts
+      [4]   Homer's return ends
+      [5]   the smell starts
+      [6]   the smell ends
+      [7]   the funeral starts
+      [8]   the funeral ends
+
+`--hide` may be repeated, and used with any other option. The name is matched as in a statement.
+
+- A hidden episode has no edges in the story order, and no bar. It gives the others no `?`, soft edge or open question. Its stops stay, and in the picture they're dimmed and have no link.
+- The hidden episodes are named just before the story order, and under the bars.
+- What you said about a hidden episode still counts. If A is before it and B is after it, A is still before B. Answers and conflicts are the same as without `--hide`, and it makes no trial reading.
+- An unknown name is a faulty option, and so is hiding every episode.
+
 ## Reading the picture
 
 - The **reader's line** has a numbered stop for each episode that you listed. Between two stops, it says how the second's start lies against the first's.
-- A **sharp edge** has the same order with every other edge, however the story happened. A **soft edge** doesn't, and is drawn at one place where it could be. The report lists every order that's open.
+- A **sharp edge** has the same order with every other edge that's shown, however the story happened. A **soft edge** doesn't, and is drawn at one place where it could be. The report lists every order that's open.
 - Bars in one **row** certainly follow each other, and a **dotted line** joins edges that certainly coincide. Lengths mean nothing.
 - A **ring** is an impossible circle. Its statements no longer conflict among themselves if you drop any one of them.
 
@@ -101,20 +136,21 @@ Every proof about a story starts from the statements as they were read, and stop
 
 Proved, for a story of any size:
 - What the program finds about the order of two edges is exact. It allows "before", "together" or "after" just if some timing that fits the statements has it. So no open order is taken as settled, and no settled one as open. That includes how each stop's start lies against the one before.
-- An edge is found to be sharp just if it can't change its order with any other.
+- An edge is found to be sharp just if it can't change its order with any other that's shown. So a hidden episode softens none.
 - Edges that are grouped at one moment coincide in every timing that fits.
+- The order that the report and the open questions are written from has no edge of a hidden episode. Every episode either has a place among the bars or is in the list of hidden names. That the list is shown is only tested.
 - Breaking the statements down into comparisons of edges neither adds nor loses anything.
 - A trial reading has the story's episodes and telling, and its statements in order, less those set aside, with the suppositions at the end. Every statement that comes or goes is in its list of changes. That the list is shown is only tested.
-- Turning the order into pixels keeps every statement true.
+- Leaving the hidden episodes out and turning the order into pixels keeps every statement about the bars true. Their edges are in an order that they have in some timing of the whole story, hidden episodes included.
 - The reader's line has a place for each stop. The places run from left to right without touching, inside the margins. That each stop is drawn at its own place, in telling order, is only tested.
 
 Proved of saving: the picture is only saved where the program has found no regular file, an empty one or one that begins with `<svg `, or where a trial save has shown a stream such as /dev/stdout. Nothing else writes a file. It looks before it works the story out, so it can't protect a file that another program writes in between.
 
 Checked on every run, before the result is shown. The program stops if a check fails, and it's proved that what passes has these properties:
-- The order that's chosen for the bars satisfies every statement, so the story is possible. That the report lists the same order is only tested.
+- The order that's chosen for all the episodes, hidden or not, satisfies every statement, so the story is possible. That the report lists the same order is only tested.
 - No timing satisfies a circle's statements, and some timing satisfies the others if you drop any one. No two circles share a statement, and the story is possible without all of theirs.
 - A question is answered yes or no just if the statements force that. Those that are cited force it by themselves, and don't if you drop any one. What an open answer says of two edges is exact.
-- In a picture, every episode has a row. Two bars share any height only if one certainly follows the other, so none covers another.
+- In a picture, just the episodes that are shown have a row. Two bars share any height only if one certainly follows the other, so none covers another.
 
 Only tested:
 - Each relation's definition, on which the proofs rest, matches the table above.
@@ -122,10 +158,11 @@ Only tested:
 - No fewer rows would do, and all the edges that must coincide are grouped together.
 - A reason is in the order that it was written, and is the first single statement if one would do. An open answer compares the right four pairs of edges.
 - The options. A question or a supposition reads as it would on a line of the story. Generated trial readings give the same report, exit code and bars as the edited story.
+- Hiding. The story order, the rows, the caps, the fades and the open questions are those of a story that lacks the hidden episodes, and states outright all that followed about the rest. The telling, the answers and the conflicts don't change.
 - Reading the text. Generated stories are written in all the wordings above, and have to read back line for line. A line with two readings has to be refused, and so does a statement with a dash.
 - The report. Its telling order, turns, story order, open orders, circles and answers are read back from its words.
-- The picture. Its stops, turns, links, badges, bars, rows, caps, fades, dotted lines, questions, rings and a trial reading's changes are read back from the finished SVG.
-- The style sheet. Each rule that could reach a shape is compared with a short list of those that leave the fades, caps, links and dotted lines plain to see, and a trial reading's lines legible.
+- The picture. Its stops, turns, links, badges, bars, rows, caps, fades, dotted lines, questions, rings, hidden names and a trial reading's changes are read back from the finished SVG.
+- The style sheet. Each rule that could reach a shape is compared with a short list of those that leave the fades, caps, links and dotted lines plain to see, and the hidden names and a trial reading's lines legible.
 - Saving the picture never replaces a story that begins with `<svg `, and does replace an earlier picture. The trial save takes no ordinary file for a stream.
 
 The tests compare with two slow models. One tries all 23,917 ways to time four episodes. The other deduces what follows in stories of up to fourteen, and is itself tested against the first. No test renders the SVG, and the widths of its text are estimates.
