@@ -1,6 +1,6 @@
 // Puts a story's beginnings and endings in one order that fits all of its statements.
 import ./circles { Circle }
-import ./precedence { Order, Precedence, has_timing, is_exact, is_small_timing }
+import ./precedence { Order, Precedence, has_timing, is_exact }
 import ./relations { Span }
 import ./story { Edge, Episode, Story, end_of, has_order_of, start_of, time_of }
 
