@@ -132,38 +132,43 @@ One loosely placed episode blurs all of its neighbors. In stories/emily.story, l
 
 ## How sure it is
 
-Every proof about a story starts from the statements as they were read, and stops at the orders, circles, answers and pixel positions that the program works out. Reading the text and the options, and writing those as words and shapes, are only tested.
+An *edge* is an episode's start or end. A *timing* is one way that the story could have happened, with a time for every edge.
+
+The proofs cover what the program works out: orders, circles, answers and positions in the picture. Reading your text and options is only tested, and so is writing the results as words and shapes.
 
 Proved, for a story of any size:
-- What the program finds about the order of two edges is exact. It allows "before", "together" or "after" just if some timing that fits the statements has it. So no open order is taken as settled, and no settled one as open. That includes how each stop's start lies against the one before.
-- An edge is found to be sharp just if it can't change its order with any other that's shown. So a hidden episode softens none.
-- Edges that are grouped at one moment coincide in every timing that fits.
-- The order that the report and the open questions are written from has no edge of a hidden episode. Every episode either has a place among the bars or is in the list of hidden names. That the list is shown is only tested.
-- Breaking the statements down into comparisons of edges neither adds nor loses anything.
-- A trial reading has the story's episodes and telling, and its statements in order, less those set aside, with the suppositions at the end. Every statement that comes or goes is in its list of changes. That the list is shown is only tested.
-- Leaving the hidden episodes out and turning the order into pixels keeps every statement about the bars true. Their edges are in an order that they have in some timing of the whole story, hidden episodes included.
-- The reader's line has a place for each stop. The places run from left to right without touching, inside the margins. That each stop is drawn at its own place, in telling order, is only tested.
+- The order of two edges is exact. "Before", "together" or "after" is allowed just if some timing has it. So no open order is taken as settled, and no settled one as open. That includes whether a stop starts earlier or later than the one before.
+- An edge counts as sharp just if its order with every shown edge is settled. So a hidden episode softens none.
+- Edges that are put at one moment coincide in every timing.
+- The story order has no edge of a hidden episode. Every episode either has a bar or is in the list of hidden names.
+- A trial reading keeps the story's episodes and telling. It has your statements in order, less those set aside, and then the suppositions. Its list of changes has every statement that came or went.
+- The reader's line has a place for each stop. The places run from left to right without touching, inside the margins.
 
-Proved of saving: the picture is only saved where the program has found no regular file, an empty one or one that begins with `<svg `, or where a trial save has shown a stream such as /dev/stdout. Nothing else writes a file. It looks before it works the story out, so it can't protect a file that another program writes in between.
-
-Checked on every run, before the result is shown. The program stops if a check fails, and it's proved that what passes has these properties:
-- The order that's chosen for all the episodes, hidden or not, satisfies every statement, so the story is possible. That the report lists the same order is only tested.
-- No timing satisfies a circle's statements, and some timing satisfies the others if you drop any one. No two circles share a statement, and the story is possible without all of theirs.
+Checked on every run, before anything is shown. The program stops if a check fails, and these are proved of whatever passes:
+- The bars agree with every statement about them. Their edges are in the order of some timing of the whole story, hidden episodes included.
+- Just the episodes that are shown have a row. Two bars share a row only if one certainly follows the other, and no bar covers another.
+- A circle's statements can't all be true, but if you drop any one, the others can. No two circles share a statement, and the story is possible without all of the circles' statements.
 - A question is answered yes or no just if the statements force that. Those that are cited force it by themselves, and don't if you drop any one. What an open answer says of two edges is exact.
-- In a picture, just the episodes that are shown have a row. Two bars share any height only if one certainly follows the other, so none covers another.
+
+Partly proved: `--svg` doesn't replace a file of yours, unless it's empty or begins with `<svg `.
+- It's proved that the program looks at the file before it saves, and saves no other file.
+- It makes an exception for a stream, such as /dev/stdout. That it never mistakes an ordinary file for a stream is only tested.
+- It looks before it works the story out, so it can't protect a file that another program writes in between.
 
 Only tested:
-- Each relation's definition, on which the proofs rest, matches the table above.
-- Those checks never fail, so every story gets either an order or a circle, and every question about a possible story gets an answer.
+- Each kind of statement means what the table above says. The proofs rest on this.
+- The checks never fail, so every story gets either an order or a circle, and every question about a possible story gets an answer.
+- The report's story order has every edge that's shown, in the same order as the bars.
+- Each stop is drawn at its own place, in telling order.
 - No fewer rows would do, and all the edges that must coincide are grouped together.
-- A reason is in the order that it was written, and is the first single statement if one would do. An open answer compares the right four pairs of edges.
+- An answer cites statements in the order that they were written. If single statements would do, it cites the first. An open answer compares the right four pairs of edges.
 - The options. A question or a supposition reads as it would on a line of the story. Generated trial readings give the same report, exit code and bars as the edited story.
-- Hiding. The story order, the rows, the caps, the fades and the open questions are those of a story that lacks the hidden episodes, and states outright all that followed about the rest. The telling, the answers and the conflicts don't change.
+- Hiding. The story order, rows, sharp and soft edges and open questions are what you'd get by deleting the hidden episodes, and writing out every order that followed through them. The telling, the answers and the conflicts don't change.
 - Reading the text. Generated stories are written in all the wordings above, and have to read back line for line. A line with two readings has to be refused, and so does a statement with a dash.
-- The report. Its telling order, turns, story order, open orders, circles and answers are read back from its words.
-- The picture. Its stops, turns, links, badges, bars, rows, caps, fades, dotted lines, questions, rings, hidden names and a trial reading's changes are read back from the finished SVG.
-- The style sheet. Each rule that could reach a shape is compared with a short list of those that leave the fades, caps, links and dotted lines plain to see, and the hidden names and a trial reading's lines legible.
-- Saving the picture never replaces a story that begins with `<svg `, and does replace an earlier picture. The trial save takes no ordinary file for a stream.
+- The report. Tests read its telling order, story order, open orders, circles, answers, hidden names and a trial reading's changes back from its words.
+- The picture. Tests read its stops, links, bars, rows, sharp and soft edges, dotted lines, questions, rings, hidden names and a trial reading's changes back from the finished SVG.
+- The picture's style sheet hides no sharp or soft edge, link or dotted line, and leaves the hidden names and a trial reading's changes legible.
+- Saving the picture never replaces a story, even one that begins with `<svg `, and does replace an earlier picture.
 
 The tests compare with two slow models. One tries all 23,917 ways to time four episodes. The other deduces what follows in stories of up to fourteen, and is itself tested against the first. No test renders the SVG, and the widths of its text are estimates.
 
