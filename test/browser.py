@@ -1,0 +1,83 @@
+#!/usr/bin/env python3
+# Tests what Chromium makes of the built program's pictures. It runs in an empty folder.
+import os
+import re
+import shutil
+import subprocess
+import sys
+import zlib
+from pathlib import Path
+
+KEEPER = (Path(__file__).parent / "../stories/keeper.story").read_text()
+
+
+def draw(story, *options):
+    command = [os.environ["PROGRAM"], "--svg", "-", *options]
+    run = subprocess.run(command, input=story, capture_output=True, encoding="utf-8")
+    assert run.returncode in (0, 1), run.stderr
+    return run.stdout
+
+
+def size_of(svg):
+    return tuple(map(int, re.match(r'<svg [^>]*width="(\d+)" height="(\d+)"', svg).groups()))
+
+
+# Saves the document under the name, opens it, and returns what Chromium prints.
+def browse(name, document, *options):
+    Path(name).write_text(document, encoding="utf-8")
+
+    # Chromium's sandbox won't start as root, and it only opens what these tests write.
+    command = ["chromium", "--headless", "--no-sandbox", "--user-data-dir=profile", *options, name]
+    return subprocess.run(command, capture_output=True, check=True, timeout=120).stdout
+
+
+# A page's content clips to the printable area, scales and moves the picture, and fills its paper.
+PRINTED_PART = re.compile(
+    rb"(\S+) (\S+) (\S+) (\S+) re\nW\* n\nq\n(\S+) 0 0 (\S+) (\S+) (\S+) cm\n"
+    rb"(?:.*\n){1,3}0 0 (\d+) (\d+) re\nf\n"
+)
+DOTS_PER_PIXEL = 300 / 96
+
+
+# Prints with the default settings. The pages have to hold all of the picture, in proportion, to
+# within the one pixel that Chromium rounds to.
+def check_printed(name, document, svg):
+    browse(name, document, "--print-to-pdf=printed.pdf")
+    streams = re.findall(rb"stream\n(x.*?)\nendstream", Path("printed.pdf").read_bytes(), re.S)
+    width, height = size_of(svg)
+    reached = 0
+    for part in PRINTED_PART.findall(b"".join(map(zlib.decompress, streams))):
+        left, top, across, down, x_scale, y_scale, x, y, *size = map(float, part)
+        if size != [width, height]:
+            continue
+
+        slack = DOTS_PER_PIXEL / x_scale
+        right = (left + across - x) / x_scale
+        assert right > width - slack, f"the page holds {right:.0f} of {width} pixels"
+        assert (left - x) / x_scale < slack, "the left side is cut off"
+        assert abs(y_scale / x_scale - 1) * height < slack, "it's out of proportion"
+        assert (top - y) / y_scale < reached + slack, "a strip is lost between two pages"
+        reached = (top + down - y) / y_scale
+
+    assert reached > height - 1, f"the pages hold {reached:.0f} of {height} rows of pixels"
+
+
+def test_a_printed_handout_keeps_its_right_side():
+    svg = draw(KEEPER)
+    check_printed("handout.svg", svg, svg)
+
+
+if not shutil.which("chromium"):
+    Path(os.environ["SKIP_FILE"]).write_text("there's no chromium on the PATH")
+    sys.exit()
+
+failures = 0
+for name, test in list(globals().items()):
+    if name.startswith("test_"):
+        try:
+            test()
+        except AssertionError as failure:
+            print(f"{name}: {failure}")
+            failures += 1
+
+sys.exit(1 if failures else 0)
