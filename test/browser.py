@@ -22,6 +22,10 @@ def size_of(svg):
     return tuple(map(int, re.match(r'<svg [^>]*width="(\d+)" height="(\d+)"', svg).groups()))
 
 
+def page_of(*parts):
+    return '<!doctype html><meta charset="utf-8">' + "".join(parts)
+
+
 # Saves the document under the name, opens it, and returns what Chromium prints.
 def browse(name, document, *options):
     Path(name).write_text(document, encoding="utf-8")
@@ -65,6 +69,37 @@ def check_printed(name, document, svg):
 def test_a_printed_handout_keeps_its_right_side():
     svg = draw(KEEPER)
     check_printed("handout.svg", svg, svg)
+
+
+def episodes(count):
+    return "".join(f"- e{i}\n" for i in range(count))
+
+
+# One of each shape: the narrowest, wide for its stops, wide for a name, and pages tall for a note
+# and for its rings.
+SHAPES = [
+    draw(episodes(1)),
+    draw(episodes(2) * 100),
+    draw(episodes(2) + "- " + "the long voyage home " * 30, "--hide", "e0"),
+    draw(episodes(11) + "- wake: " + "rain " * 600),
+    draw(episodes(12) + "".join(f"e{i} before e{i}\n" for i in range(12)), "--without", "13"),
+]
+
+
+def test_any_picture_is_printed_whole_whether_alone_or_pasted():
+    for svg in SHAPES:
+        check_printed("handout.svg", svg, svg)
+        check_printed("handout.html", page_of("<h1>Handout</h1>", svg), svg)
+
+
+def test_on_a_narrow_screen_a_picture_keeps_its_size():
+    measure = """<script>
+      const boxes = [...document.querySelectorAll("svg")].map(svg => svg.getBoundingClientRect())
+      document.body.textContent = boxes.map(box => `${box.width}x${box.height}`).join(" ")
+    </script>"""
+    shown = browse("page.html", page_of(*SHAPES, measure), "--window-size=600,400", "--dump-dom")
+    sizes = " ".join("{}x{}".format(*size_of(svg)) for svg in SHAPES)
+    assert f"<body>{sizes}<" in shown.decode(), f"expected {sizes}, but got {shown}"
 
 
 if not shutil.which("chromium"):
