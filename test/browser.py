@@ -44,12 +44,12 @@ DOTS_PER_PIXEL = 300 / 96
 
 
 # Prints with the default settings. The pages have to hold all of the picture, in proportion, to
-# within the one pixel that Chromium rounds to.
+# within the one pixel of the page that Chromium rounds to.
 def check_printed(name, document, svg):
     browse(name, document, "--print-to-pdf=printed.pdf")
     streams = re.findall(rb"stream\n(x.*?)\nendstream", Path("printed.pdf").read_bytes(), re.S)
     width, height = size_of(svg)
-    reached = 0
+    reached = slack = 0
     for part in PRINTED_PART.findall(b"".join(map(zlib.decompress, streams))):
         left, top, across, down, x_scale, y_scale, x, y, *size = map(float, part)
         if size != [width, height]:
@@ -63,7 +63,7 @@ def check_printed(name, document, svg):
         assert (top - y) / y_scale < reached + slack, "a strip is lost between two pages"
         reached = (top + down - y) / y_scale
 
-    assert reached > height - 1, f"the pages hold {reached:.0f} of {height} rows of pixels"
+    assert reached > height - slack, f"the pages hold {reached:.0f} of {height} rows of pixels"
 
 
 def test_a_printed_handout_keeps_its_right_side():

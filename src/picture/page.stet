@@ -96,7 +96,7 @@ fn frame(story: Story, width: Int, panels: [Panel]) -> Text {
   height = bottom_of(panels) + margin
   caveat: Text = if story.changes.is_empty() { "" } else { " (trial reading)" }
   document: Html = """
-    <svg xmlns="http://www.w3.org/2000/svg" width="{width}" height="{height}" viewBox="0 0 {width} {height}">
+    <svg xmlns="http://www.w3.org/2000/svg" width="{width}" height="{height}" viewBox="0 0 {width} {height}" class="storytime">
     <title>{story.title else "A story's chronology"}{caveat}</title>
     {style}<rect width="{width}" height="{height}" fill="#fbf8f1"/>
     {panels.map(panel => panel.drawing)}</svg>

@@ -20,4 +20,5 @@ text { font-family: Helvetica, Arial, "Liberation Sans", sans-serif; font-size: 
 .ring { fill: none; stroke: #b3261e; stroke-width: 2 }
 .edge { font-weight: bold }
 .step text { font-size: 11px; text-anchor: middle }
+@media print { svg.storytime { max-width: 100%; height: auto } }
 </style>

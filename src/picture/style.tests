@@ -19,7 +19,11 @@ type Fault = unreadable(Text) | harmful(Declaration, Element) | missing(Text, Te
 const plain_css =
   ascii_set_where(c => { c.is_letter() or c.is_digit() or " \n.,:;\{}#-*\"".has(c) })
 
-// Fails on anything but one plain sheet, directly between the picture's title and its paper.
+// This only scales the whole picture. test/browser.py prints it.
+const print_rule = `@media print { svg.storytime { max-width: 100%; height: auto } }`
+
+// Fails on anything but one sheet, directly between the picture's title and its paper, that's plain
+// apart from the rule for printing.
 fn declarations_in(svg: Str) -> List<Declaration> {
   (_, some(rest)) = svg.cut_text("</title>\n<style>") else fail Fault.unreadable("its start")
   (source, some(shapes)) = rest.cut_text("</style>\n") else fail Fault.unreadable("its end")
@@ -27,8 +31,9 @@ fn declarations_in(svg: Str) -> List<Declaration> {
     fail Fault.unreadable("the markup around it")
   }
 
+  (above, some(below)) = source.cut_text("\n{print_rule}\n") else fail Fault.unreadable("printing")
   var declarations = List<Declaration>()
-  for rule in css_syntax.strip_comments(source).trim().trim_suffix("}").split('}') {
+  for rule in css_syntax.strip_comments("{above}\n{below}").trim().trim_suffix("}").split('}') {
     [selectors, body] = rule.split('{').list() else fail Fault.unreadable(rule)
     if not rule.bytes.all(byte => plain_css.has(byte)) or selectors.has('"') {
       fail Fault.unreadable(rule)
