@@ -102,6 +102,26 @@ def test_on_a_narrow_screen_a_picture_keeps_its_size():
     assert f"<body>{sizes}<" in shown.decode(), f"expected {sizes}, but got {shown}"
 
 
+def screenshot(*parts):
+    browse("page.html", page_of(*parts), "--window-size=1600,1200", "--screenshot=page.png")
+    return Path("page.png").read_bytes()
+
+
+# The page draws these, but they take no room in a screenshot.
+def out_of_sight(*pictures):
+    return '<div style="height: 0; overflow: hidden">' + "".join(pictures) + "</div>"
+
+
+DREAM = "- wake\n- storm\n- dream\nwake before storm\n"
+SETTLED = draw(DREAM, "--hide", "dream")
+OPEN = draw(DREAM, "--hide", "dream", "--without", "4")
+
+
+def test_a_second_picture_keeps_its_soft_edges():
+    assert screenshot(OPEN) != screenshot(), "nothing is drawn"
+    assert screenshot(out_of_sight(SETTLED), OPEN) == screenshot(OPEN), "it looks different"
+
+
 if not shutil.which("chromium"):
     Path(os.environ["SKIP_FILE"]).write_text("there's no chromium on the PATH")
     sys.exit()
