@@ -122,6 +122,14 @@ def test_a_second_picture_keeps_its_soft_edges():
     assert screenshot(out_of_sight(SETTLED), OPEN) == screenshot(OPEN), "it looks different"
 
 
+def test_a_picture_looks_as_it_does_alone_among_others_even_if_they_are_folded_away():
+    pictures = [SETTLED, OPEN, draw(KEEPER), SHAPES[-1]]
+    for svg in pictures:
+        folded = "".join(other for other in pictures if other != svg)
+        among = screenshot(f"<div hidden>{folded}</div>", svg, out_of_sight(*pictures))
+        assert among == screenshot(svg), f"picture {pictures.index(svg)} looks different"
+
+
 if not shutil.which("chromium"):
     Path(os.environ["SKIP_FILE"]).write_text("there's no chromium on the PATH")
     sys.exit()

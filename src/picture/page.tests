@@ -634,3 +634,28 @@ test "hidden names are shown whole, between the bars' legend and the questions" 
     expect margin <= number("<text{text}", "text", "x") < 1000 - margin - length
   }
 }
+
+// What follows each `opening` in the picture, as far as `closing`.
+fn all_between(svg: Str, opening: Str, closing: Str) -> List<Text> {
+  svg.split_text(opening).list()[1..].map(rest => copy rest.cut_text(closing).0)
+}
+
+// A web page looks an id up in its first picture that has it, even if that one isn't displayed.
+test "pictures that differ share no id, and each refers only to its own" (seed: u64) {
+  story = tales.possible(seed)
+  stories = [
+    story,
+    Story { ..story, title: "Tide" },
+    Story { ..story, statements: [] },
+    trial.reading(story, Set.of(story.statements.first_items(1).map(said => said.source)), []),
+    tales.hiding(story, seed),
+    tales.possible(~seed),
+    tales.doubtful(seed),
+  ]
+  var taken = Set<Text>()
+  for svg in Set.of(stories.map(other => picture_of(other))) {
+    ids = all_between(svg, " id=\"", "\"")
+    for id in ids { expect taken.add(id) }
+    expect all_between(svg, "url(#", ")").all(id => ids.has(id)) and not svg.contains("href")
+  }
+}
