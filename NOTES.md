@@ -17,7 +17,7 @@
 11. A trial reading gives the orders and conflicts that editing my story would, and nothing printed or drawn from it can pass for the story as written.
 12. A hidden episode never blurs the ones that I'm shown.
 13. A story order or a set of bars that lacks an episode always says which.
-14. A picture keeps all of its stops, soft edges and hidden names on paper.
+14. A picture keeps all of its stops, soft edges and hidden names, on paper or beside another picture.
 
 In a trial reading, "my statements" are those that aren't set aside, and the suppositions. They always include those about a hidden episode, so an order that follows through one stays settled.
 

@@ -390,10 +390,12 @@ test "with a faulty option, nothing is printed or saved" with scenarios {
   })
 }
 
-// Keeps the shapes that say what happened when, without the heights that a heading pushes down.
+// Keeps the shapes that say what happened when, without the heights that a heading pushes down, or
+// the hash that makes a picture's ids its own.
 fn findings_in(svg: Str) -> List<Text> {
   drawn = svg.cut_text("As told").1 else panic("a picture has a reader's line")
-  drawn.split('<').map(shape => {
+  hash = drawn.cut_text(" id=\"storytime-").1?.first_bytes(16) else panic("a bar has an id")
+  drawn.replace(hash, "").split('<').map(shape => {
     (tag, words) = shape.cut('>')
     ends = [" y", " cy", " d=", " transform"].filter_map(height => tag.find_bytes(height))
     "{tag[..ends.min() else tag.size]}>{words else ""}"
@@ -804,6 +806,14 @@ test "an episode can be hidden in a trial reading" with scenarios {
 
         """,
     }
+  })
+}
+
+test "the same reading gives the same picture, byte for byte" with scenarios {
+  with_tool(() => {
+    first = run_command("--hide rumor --hide truce --svg -", input: rumor)
+    expect first.exit_code == 0
+    expect run_command("--hide truce --hide rumor --svg -", input: rumor) == first
   })
 }
 

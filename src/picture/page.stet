@@ -1,5 +1,6 @@
 // The whole picture of a story, as an SVG file.
 import markup
+import xxh
 import ../chronology { Verdict }
 import ../report
 import ../story { Story }
@@ -102,5 +103,12 @@ fn frame(story: Story, width: Int, panels: [Panel]) -> Text {
     {panels.map(panel => panel.drawing)}</svg>
 
     """
-  document.xml()
+  with_own_ids(document.xml())
+}
+
+// Pictures that are pasted into one web page share its ids, so each id begins with a hash of its
+// picture. A story's words are left alone, since their quotation marks have been escaped.
+fn with_own_ids(svg: Str) -> Text {
+  prefix = "storytime-{xxh.xxh64(svg).hex(16)}-"
+  svg.replace(` id="`, " id=\"{prefix}").replace(`="url(#`, "=\"url(#{prefix}")
 }

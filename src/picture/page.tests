@@ -54,6 +54,12 @@ test "a story's words can't become markup" {
   expect svg.contains("&lt;script&gt;&amp;")
 }
 
+test "a story's words aren't taken for an id" {
+  svg = picture_of(story_from(`- a id="b" fill="url(#bar0)"`))
+  expect groups(svg, "bar").map(bar => name_in(bar))
+    == ["a id=&quot;b&quot; fill=&quot;url(#bar0)&quot;"]
+}
+
 fn span_of(bar: Str) -> Span {
   start = number(bar, "rect", "x")
   Span { start, end: start + number(bar, "rect", "width") }
@@ -361,11 +367,13 @@ test "a fade is wide enough to see, and reaches past no other edge" (seed: u64) 
 }
 
 test "the legend says what a cap, a fade and a dotted line mean" {
-  legend = between(picture_of(story_from("- a")), "<linearGradient id=\"soft\">", "</g>").lines()
-  [_, cap, sharp, fade, soft, tie, same] = legend else panic("it has three signs and their words")
+  legend = between(picture_of(story_from("- a")), "<g transform", "</g>").lines()
+  [gradient, cap, sharp, fade, soft, tie, same] =
+    legend else panic("it has three signs and their words")
   expect cap.contains(`width="3"`)
     and sharp.contains(">sharp: its order with every edge is settled<")
-  expect fade.contains("url(#soft)") and soft.contains(">soft: one of several places")
+  expect fade.contains("url(#{between(gradient, "<linearGradient id=\"", "\"")})")
+    and soft.contains(">soft: one of several places")
   expect tie.contains(`class="tie"`) and same.contains(">certainly at the same moment<")
 }
 
