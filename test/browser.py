@@ -1,5 +1,6 @@
 #!/usr/bin/env python3
 # Tests what Chromium makes of the built program's pictures. It runs in an empty folder.
+import functools
 import os
 import re
 import shutil
@@ -102,6 +103,7 @@ def test_on_a_narrow_screen_a_picture_keeps_its_size():
     assert f"<body>{sizes}<" in shown.decode(), f"expected {sizes}, but got {shown}"
 
 
+@functools.cache
 def screenshot(*parts):
     browse("page.html", page_of(*parts), "--window-size=1600,1200", "--screenshot=page.png")
     return Path("page.png").read_bytes()
@@ -128,6 +130,11 @@ def test_a_picture_looks_as_it_does_alone_among_others_even_if_they_are_folded_a
         folded = "".join(other for other in pictures if other != svg)
         among = screenshot(f"<div hidden>{folded}</div>", svg, out_of_sight(*pictures))
         assert among == screenshot(svg), f"picture {pictures.index(svg)} looks different"
+
+
+def test_a_style_that_hides_things_leaves_the_hidden_names():
+    style = "<style>.hidden { display: none !important }</style>"
+    assert screenshot(style, SETTLED) == screenshot(SETTLED), "it looks different"
 
 
 if not shutil.which("chromium"):
