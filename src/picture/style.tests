@@ -188,6 +188,18 @@ test "the style sheet leaves the hidden episodes' heading and names legible" {
   expect check_caveats(with_rule(rule)) fails :harmful(_, _)
 }
 
+// Web pages and their frameworks commonly use these classes to put something out of sight.
+const hiding_classes = """
+  hidden hide invisible is-hidden is-invisible d-none none sr-only visually-hidden
+  screen-reader-text offscreen collapse collapsed closed fade modal tooltip no-print noprint
+  """
+
+test "no part of a picture has a class that web pages use for hiding" (seed: u64) {
+  story = each(tales.hiding(tales.possible(seed), seed), tales.supposing(seed))
+  classes = elements_in(picture_of(story)).keys().flat_map(element => element.classes)
+  expect classes.filter(class => hiding_classes.words().has(class)) == []
+}
+
 // The rest of these tests try the check itself, on edited sheets.
 
 fn with_rule(rule: Str) -> Text { samples()[1].replace("</style>", "{rule}\n</style>") }
