@@ -136,6 +136,10 @@ Printed from a browser, the picture shrinks in proportion to the paper's width, 
 
 You can paste any number of pictures into one web page, and each looks as it does alone. The same input always gives the same bytes.
 
+A page's other styles can alter a pasted picture, and the picture's styles can alter the page, since it uses common class names such as `title`, `note` and `link`. Showing it with `<img>` is safe from both. The page then decides its size on paper, so let it shrink:
+
+    <img src="keeper.svg" alt="The Keeper's Daughter" style="max-width: 100%">
+
 ## How sure it is
 
 An *edge* is an episode's start or end. A *timing* is one way that the story could have happened, with a time for every edge.
@@ -174,7 +178,7 @@ Only tested:
 - The report. Tests read its telling order, story order, open orders, circles, answers, hidden names and a trial reading's changes back from its words.
 - The picture. Tests read its stops, links, bars, rows, sharp and soft edges, dotted lines, questions, rings, hidden names and a trial reading's changes back from the finished SVG.
 - The picture's style sheet hides no sharp or soft edge, link or dotted line, and leaves the hidden names and a trial reading's changes legible.
-- Printing and pasting. Chromium prints pictures of several shapes, and its pages have to hold all of each. It also has to draw a picture among others just as it does alone. No other browser is tried, and the test is skipped if Chromium is missing.
+- Printing and pasting. Chromium prints pictures of several shapes, and its pages have to hold all of each. It also has to draw a picture among others just as it does alone, and keep the hidden names in a page that hides `.hidden`. No other browser is tried, and the test is skipped if Chromium is missing.
 - Saving the picture never replaces a story, even one that begins with `<svg `, and does replace an earlier picture.
 
 The tests compare with two slow models. One tries all 23,917 ways to time four episodes. The other deduces what follows in stories of up to fourteen, and is itself tested against the first. The widths of the picture's text are estimates.

@@ -30,7 +30,7 @@ every_other=$(awk 'BEGIN { for (i = 1; i < 2000; i += 2) print "--hide e" i }')
 for phrase in before during meets; do
   { chain "$phrase"; echo '- rumor'; } | "$PROGRAM" --hide rumor $every_other --svg picture.svg > report
   has_lines 1000 'firm start'
-  has_lines 1001 '<g class="hidden">'
+  has_lines 1001 '<g class="hidden-episode">'
   grep -qF 'the only one that fits' report
 done
 

@@ -89,7 +89,7 @@ fn draw_trial(story: Story, top: Int, width: Int) -> Panel {
 fn draw_hidden(story: Story, top: Int) -> Panel {
   remark = "sharp edges and what's left open speak only of the bars that are shown"
   heading = canvas.heading(top + 42, report.hidden_heading, remark)
-  names = draw_entries("hidden", story.hidden_names(), margin, top + 46)
+  names = draw_entries("hidden-episode", story.hidden_names(), margin, top + 46)
   Panel { drawing: "{heading}{names.drawing}", bottom: names.bottom }
 }
 

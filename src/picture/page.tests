@@ -610,7 +610,7 @@ test "bars that lack an episode say which, and no other picture does" (seed: u64
   svg = picture_of(story)
   drawn = groups(svg, "bar").map(bar => name_in(bar))
   lacking = story.names.filter(name => not drawn.is_empty() and not drawn.has(name))
-  expect groups(svg, "hidden").map(group => texts_in(group, "<text").join(" ")) == lacking
+  expect groups(svg, "hidden-episode").map(group => texts_in(group, "<text").join(" ")) == lacking
   expect svg.count(">Hidden episodes<") == Int(not lacking.is_empty())
 }
 
@@ -624,7 +624,7 @@ test "hidden names are shown whole, between the bars' legend and the questions" 
   )
   story = Story { ..story_from("- {name}; - a; - b; - c"), hidden: Set.of([3, 0]) }
   svg = picture_of(story)
-  hidden = groups(svg, "hidden")
+  hidden = groups(svg, "hidden-episode")
   expect hidden.map(group => texts_in(group, "<text").join("").replace(" ", ""))
     == [name.replace(" ", "").replace("<b>", "&lt;b&gt;"), "c"]
 

@@ -157,7 +157,7 @@ fn check_caveats(svg: Str) {
     for (name, class) in [
       ("rect", "trial"),
       ("g", "change"),
-      ("g", "hidden"),
+      ("g", "hidden-episode"),
       ("text", "heading"),
       ("tspan", "heading"),
       ("text", ""),
@@ -184,7 +184,11 @@ test "the style sheet leaves the hidden episodes' heading and names legible" {
   check_sheet(svg)
   check_caveats(svg)
 
-  rule = each(`.hidden { display: none }`, `.hidden text { fill: #fff }`, `tspan { fill: #fff }`)
+  rule = each(
+    `.hidden-episode { display: none }`,
+    `.hidden-episode text { fill: #fff }`,
+    `tspan { fill: #fff }`,
+  )
   expect check_caveats(with_rule(rule)) fails :harmful(_, _)
 }
 
