@@ -847,3 +847,38 @@ test "an unknown episode can't be hidden, and nor can all of them" with scenario
     expect read_file("out.svg") is none
   })
 }
+
+test "invisible marks in pasted text make no new episode" with scenarios {
+  pasted = [
+    "- storm",
+    "\u{200f}- re\u{ad}lighting",
+    "- storm\u{200b}: again",
+    "\u{2060}",
+    "\u{202a}storm\u{202c} be\u{ad}fore relighting\u{feff}\n",
+  ]
+  with_tool(() => {
+    expect run_command("", input: pasted.join("\n")) == CommandResult {
+      stdout: """
+        Telling order
+          1. storm
+          2. relighting (starts later)
+          3. storm: again (starts earlier)
+
+        Story order: the only one that fits
+          [1]   storm starts
+          [2]   storm ends
+          [3]   relighting starts
+          [4]   relighting ends
+
+        """,
+    }
+  })
+}
+
+test "an invisible mark isn't shown, and isn't a name" with scenarios {
+  with_tool(() => {
+    expect run_command("", input: "- סערה\u{200f}\n").stdout.contains("  1. סערה\n")
+    expect run_command("", input: "- storm\n- \u{200b}\n")
+      == refusal("line 2: this episode has no name")
+  })
+}
