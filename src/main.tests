@@ -882,3 +882,71 @@ test "an invisible mark isn't shown, and isn't a name" with scenarios {
       == refusal("line 2: this episode has no name")
   })
 }
+
+// From the list in README.md, and not from parser.stet.
+const invisible_marks: List<Text> = [
+  "\u{ad}",
+  "\u{61c}",
+  "\u{200b}",
+  "\u{200e}",
+  "\u{200f}",
+  "\u{202a}",
+  "\u{202b}",
+  "\u{202c}",
+  "\u{202d}",
+  "\u{202e}",
+  "\u{2060}",
+  "\u{2066}",
+  "\u{2067}",
+  "\u{2068}",
+  "\u{2069}",
+  "\u{feff}",
+]
+
+// Puts runs of marks at either end of the text, and between any two of its characters.
+fn with_marks(edit rng: random.Rng, text: Str) -> Text {
+  var marked = ""
+  for piece in text.char_list().map(c => "{c}") + [""] {
+    while rng.chance(0.3) { marked += invisible_marks[rng.below(invisible_marks.size)] }
+    marked += piece
+  }
+
+  marked
+}
+
+test "invisible marks change no report, message, picture or exit code" (seed: u64) with scenarios {
+  opening = "title: Tide\r\n# why\n\n- the 10:30 train: late\n- cafe\u{301}.\n- סערה\n- Café\n"
+  (ending, exit_code) = each(
+    ("the 10:30 train before café:p. 2\u{2028}\n", 0),
+    ("סערה meets café\nסערה after café: at 9:15", 1),
+    ("-\n- #1\n- סערה meets café\nduel meets café\na\rb\ntitle: again", 2),
+  )
+  (options, is_faulty): (List<Text>, Bool) = each(
+    (["--hide", "CAFÉ", "--suppose", "סערה after the 10:30 train: p. 3"], false),
+    (["--ask", "café before סערה\n", "--hide", "סערה"], false),
+    (
+      ["--without", "1", "--without", "x", "--suppose", "", "--ask", "a\nb", "--hide", "duel"],
+      true,
+    ),
+  )
+  story = opening + ending
+  var rng = random.new(seed)
+  marked_story = with_marks(edit rng, story)
+  marked_options =
+    options.map(word => if word.starts_with("--") { copy word } else { with_marks(edit rng, word) })
+  with_tool(() => {
+    plain = run_command("{shlex.join(options)} --svg plain.svg", input: story)
+    expect plain.exit_code == if is_faulty { 2 } else { exit_code }
+    expect run_command("{shlex.join(marked_options)} --svg marked.svg", input: marked_story)
+      == plain
+    expect read_file("marked.svg") == read_file("plain.svg")
+  })
+}
+
+test "a line's number may have invisible marks too" with scenarios {
+  with_tool(() => {
+    for mark in invisible_marks {
+      expect run_command("tale --without {mark}3{mark}") == run_command("tale --without 3")
+    }
+  })
+}
