@@ -18,6 +18,7 @@
 12. A hidden episode never blurs the ones that I'm shown.
 13. A story order or a set of bars that lacks an episode always says which.
 14. A picture keeps all of its stops, soft edges and hidden names, on paper or beside another picture.
+15. The invisible marks that README.md lists never change a report, a picture or an exit code.
 
 In a trial reading, "my statements" are those that aren't set aside, and the suppositions. They always include those about a hidden episode, so an order that follows through one stays settled.
 
@@ -43,6 +44,7 @@ In a trial reading, "my statements" are those that aren't set aside, and the sup
 - A question or a supposition is one line. One with any line break among its words, even a plain one, is refused, and so is one that's blank, a comment, a title or an episode.
 - Faulty options are reported in this order: `--ask` with `--svg -`, the lines to set aside, the suppositions, the questions, and the episodes to hide, each as given, and last that none is left to show. A `--without` that isn't a number is reported among them.
 - `--hide` takes a name alone. One with a note after it is an unknown name, and one with a line break among its words is refused, as a question is. An unknown name is reported each time that it's given.
+- Invisible marks are ignored in `--without`'s number too. They still count in a file's name, and in an option's own name.
 - Hiding an episode doesn't change the colors of the others.
 - In the picture of a trial reading, the SVG's own title, which a browser shows on its tab, ends with "(trial reading)".
 - The file that `--svg` names is checked before the story and the other options are read for mistakes. One that can't be read exits with 3, and so does one that can't be written, unless it reads as a story.

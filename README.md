@@ -32,6 +32,8 @@ With no file, it reads standard input. It exits with 0 for a possible story, 1 f
 
 This story returns to the wake, and leaves one thing open: whether the letter was finished before the storm was over. Case and full stops at the ends of words don't matter, and the apostrophes ’ and ‘ match '.
 
+Pasted text often carries invisible marks. A story, a question, a supposition and a name to hide are read as though these weren't there, and they're never shown: U+00AD, U+061C, U+200B, U+200E, U+200F, U+202A to U+202E, U+2060, U+2066 to U+2069, and U+FEFF.
+
 The first colon that doesn't have a digit (0 to 9) directly on both sides ends the name and begins the note, with or without a space. So `the 10:30 train` is a name. Later colons belong to the note. A title's colon needs no space either.
 
 A statement may end with its evidence, such as a quotation or a page, after a colon by the same rule. That changes no meaning, and is shown wherever the statement is quoted.
@@ -174,7 +176,7 @@ Only tested:
 - An answer cites statements in the order that they were written. If single statements would do, it cites the first. An open answer compares the right four pairs of edges.
 - The options. A question or a supposition reads as it would on a line of the story. Generated trial readings give the same report, exit code and bars as the edited story.
 - Hiding. The story order, rows, sharp and soft edges and open questions are what you'd get by deleting the hidden episodes, and writing out every order that followed through them. The telling, the answers and the conflicts don't change.
-- Reading the text. Generated stories are written in all the wordings above, and have to read back line for line. A line with two readings has to be refused, and so does a statement with a dash.
+- Reading the text. Generated stories are written in all the wordings above, and have to read back line for line. A line with two readings has to be refused, and so does a statement with a dash. Invisible marks, scattered through a story and its options, have to change nothing.
 - The report. Tests read its telling order, story order, open orders, circles, answers, hidden names and a trial reading's changes back from its words.
 - The picture. Tests read its stops, links, bars, rows, sharp and soft edges, dotted lines, questions, rings, hidden names and a trial reading's changes back from the finished SVG.
 - The picture's style sheet hides no sharp or soft edge, link or dotted line, and leaves the hidden names and a trial reading's changes legible.

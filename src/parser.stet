@@ -56,10 +56,10 @@ pub fn parse(text: Str) -> Story {
 
   // Episodes are read first, since a statement may name one that's listed below it.
   var other_lines = List<(Int, Text)>()
-  for index, raw_line in text.trim_prefix("\u{feff}").lines() {
-    (line_number, line) = (index + 1, unicode.words(raw_line).join(" "))
-    if has_unusual_break(raw_line) {
-      draft.mistakes.push(Mistake { line_number, problem: :unusual_line_break })
+  for index, raw_line in text.lines() {
+    line_number = index + 1
+    line = tidy_line(raw_line) catch problem {
+      draft.mistakes.push(Mistake { line_number, problem })
       continue
     }
 
@@ -92,6 +92,29 @@ pub fn parse(text: Str) -> Story {
 
   if draft.story.names.is_empty() { fail Unreadable.no_episodes }
   draft.story
+}
+
+// Leaves just a line's words, with one space between each two.
+fn tidy_line(raw_line: Str) -> Text {
+  line = without_invisible_marks(raw_line)
+  if has_unusual_break(line) { fail Problem.unusual_line_break }
+  unicode.words(line).join(" ")
+}
+
+pub fn without_invisible_marks(text: Str) -> Text {
+  var kept = ""
+  for c in text.chars {
+    if not is_invisible_mark(c) { kept.push_char(c) }
+  }
+
+  kept
+}
+
+// Pasted text carries soft hyphens, spaces of no width and marks of direction. The joiners U+200C
+// and U+200D aren't among these, since they can be part of a word's spelling.
+fn is_invisible_mark(c: Char) -> Bool {
+  c is '\u{ad}' | '\u{200b}' | '\u{2060}' | '\u{feff}'
+    or c is '\u{61c}' | '\u{200e}' | '\u{200f}' | '\u{202a}'..='\u{202e}' | '\u{2066}'..='\u{2069}'
 }
 
 // Some editors show these as the end of a line and some don't, so what follows one may have been
@@ -182,9 +205,7 @@ fn Names.readings(self, keys: [Text]) -> List<(Episode, Relation, Episode)> {
 
 // Reads a statement that's given apart from the story, as it would be read on a line of its own.
 pub fn Names.parse_statement(self, source: Source, text: Str) -> Statement {
-  if has_unusual_break(text) { fail Problem.unusual_line_break }
-
-  line = unicode.words(text).join(" ")
+  line = tidy_line(text)
   if line.strip_prefix("-") is some(entry)
       and not @readings(keys_of(cut_at_colon(entry).0)).is_empty() {
     fail Problem.dashed_statement
@@ -195,9 +216,7 @@ pub fn Names.parse_statement(self, source: Source, text: Str) -> Statement {
 
 // Finds the episode for a name that's given apart from the story, as a statement would.
 pub fn Names.episode_named(self, text: Str) -> Episode {
-  if has_unusual_break(text) { fail Problem.unusual_line_break }
-
-  name = unicode.words(text).join(" ")
+  name = tidy_line(text)
   @episodes_by_key.get(keys_of(name)) else fail Problem.unknown_episode(name.trim_end_chars("."))
 }
 

@@ -38,7 +38,8 @@ pub fn Request.apply(self, story: Story) -> Inquiry {
 fn lines_of(story: Story, values: [Text], edit faults: List<Text>) -> Set<Source> {
   written = Set.of(story.statements.map(statement => statement.source))
   var lines = Set<Source>()
-  for value in values {
+  for typed in values {
+    value = parser.without_invisible_marks(typed)
     if value.to_int() is some(number) {
       if lines.add(:line(number)) and not written.has(:line(number)) {
         faults.push("without {number}: that line isn't a statement")
