@@ -950,3 +950,85 @@ test "a line's number may have invisible marks too" with scenarios {
     }
   })
 }
+
+test "a return may be typed with other quotation marks, apostrophes or dots" with scenarios {
+  story = """
+    - the “accident”
+    - Homer\u{2bc}s return
+    - the wait…
+    - the "accident"
+    - Homer's return
+    - the wait...
+    the "accident" before Homer’s return
+    Homer's return before the wait
+
+    """
+  with_tool(() => {
+    expect run_command("", input: story) == CommandResult {
+      stdout: """
+        Telling order
+          1. the “accident”
+          2. Homer\u{2bc}s return (starts later)
+          3. the wait… (starts later)
+          4. the “accident” (starts earlier)
+          5. Homer\u{2bc}s return (starts later)
+          6. the wait… (starts later)
+
+        Story order: the only one that fits
+          [1]   the “accident” starts
+          [2]   the “accident” ends
+          [3]   Homer\u{2bc}s return starts
+          [4]   Homer\u{2bc}s return ends
+          [5]   the wait… starts
+          [6]   the wait… ends
+
+        """,
+    }
+  })
+}
+
+test "a pasted option names the episodes that it seems to" with scenarios {
+  story = "- סערה\u{200f}\n- the “accident”\n- wake\nסערה before the “accident”: p.\u{200b} 2\n"
+  arguments = shlex.join([
+    "--suppose",
+    "the \"accident\" before wa\u{ad}ke\u{200e}",
+    "--ask",
+    "\u{2067}סערה\u{2069} before wake",
+    "--hide",
+    "\u{200b}the \"accident\"",
+  ])
+  with_tool(() => {
+    expect run_command(arguments, input: story) == CommandResult {
+      stdout: """
+        Trial reading
+          supposition 1: the "accident" before wake
+
+        Question 1: סערה before wake
+        Yes, because of
+          line 4: סערה before the “accident”: p. 2
+          supposition 1: the "accident" before wake
+
+        """,
+    }
+  })
+}
+
+test "a joiner is part of a name" with scenarios {
+  with_tool(() => {
+    expect run_command("", input: "- re\u{200c}turn\n- return\nre\u{200c}turn before return\n")
+      == CommandResult {
+        stdout: """
+          Telling order
+            1. re\u{200c}turn
+            2. return (starts later)
+
+          Story order: the only one that fits
+            [1]   re\u{200c}turn starts
+            [2]   re\u{200c}turn ends
+            [3]   return starts
+            [4]   return ends
+
+          """,
+      }
+  })
+}
