@@ -207,7 +207,7 @@ fn respelled(edit rng: Rng, text: Str) -> Text {
   var words = List<Text>()
   for word in text.words() {
     cased = pick(edit rng, [unicode.lower(word), unicode.upper(word)])
-    words.push(cased + ".".repeat(rng.below(5)))
+    words.push(cased + List.filled_by(rng.below(5), _ => pick(edit rng, [".", "…"])).join(""))
   }
 
   words.join(" ")
@@ -230,6 +230,47 @@ test "case and full stops change nothing, on any word of a name or a statement" 
   expect found.telling.map(stop => stop.episode) == story.telling.map(stop => stop.episode)
   expect found.statements.map(said => (said.subject, said.relation, said.object))
     == story.statements.map(said => (said.subject, said.relation, said.object))
+}
+
+// The spellings in one row match each other, and none in another row. These come from README.md.
+const spellings: List<List<Text>> = [
+  ["'", "’", "‘", "\u{2bc}"],
+  ["\"", "“", "”"],
+  ["...", "…"],
+  ["ŉ", "\u{2bc}N", "'n"],  // Unicode gives ŉ the capital U+02BC N.
+  [".."],
+  ["‥"],
+  ["„"],
+  ["«"],
+  ["\u{2033}"],
+  ["`"],
+  ["\u{2bb}"],
+  ["\u{200c}"],
+  ["\u{200d}"],
+  ["："],
+  ["-"],
+  ["‐"],
+  [""],
+]
+
+test "two names are one episode just if their spellings match, wherever they're used" {
+  (row, other_row) = (each(0..spellings.size), each(0..spellings.size))
+  for listed in spellings[row] {
+    for used in spellings[other_row] {
+      (name, again) = ("{listed}a{listed}b c{listed}d", "{used}a{used}b c{used}d")
+      story = parse("- x{name}\n- dawn\n- x{again}\ndawn after x{again}")
+      episode = if row == other_row { 0 } else { 2 }
+      expect story.names[0] == "x{name}" and story.telling[2] == Stop { episode }
+      expect story.statements.map(said => (Int(said.object), said.text))
+        == [(episode, "dawn after x{again}")]
+
+      names = Names.of(story)
+      expect names.episode_named("x{again}") == episode
+      expect names.parse_statement(:line(4), "dawn after x{again}") == story.statements[0]
+      expect mistakes_in("- x{name}\n- dawn\n- dawn after x{again}")
+        == if row == other_row { [(3, :dashed_statement)] } else { [] }
+    }
+  }
 }
 
 type Name = List<Word> where 1 <= it.size <= 2
