@@ -32,7 +32,6 @@ In a trial reading, "my statements" are those that aren't set aside, and the sup
 - A name can't begin with `#` or `-`, and a comment takes a whole line.
 - A line ends with LF or CR LF. One with any other line break among its words (a lone CR, a vertical tab, a form feed, U+0085, U+2028 or U+2029) is refused, even if it's a comment.
 - Case follows Unicode's default rules. So `Maße` and `Masse` are one name, and the Turkish `IŞIK` and `ışık` are two.
-- Two names that differ only in their apostrophes are one episode, which is shown as it was first listed.
 - A statement may come above the episodes that it names. A name may contain a phrase's words, unless a statement then has two readings, or the name itself reads as one.
 - A dashed line that's only nearly a statement, such as `- storm befor wreck` or `- storm ends when wreck`, is an episode.
 - A name that's refused because it reads as a statement still counts as listed, when the other lines are checked.

@@ -30,9 +30,11 @@ With no file, it reads standard input. It exits with 0 for a possible story, 1 f
     the storm before the wake
     the letter before the wake
 
-This story returns to the wake, and leaves one thing open: whether the letter was finished before the storm was over. Case and full stops at the ends of words don't matter, and the apostrophes ’ and ‘ match '.
+This story returns to the wake, and leaves one thing open: whether the letter was finished before the storm was over. Case and full stops at the ends of words don't matter. The apostrophes `’`, `‘` and `ʼ` (U+02BC) match `'`, the quotation marks `“` and `”` match `"`, and `…` counts as three full stops. A name is shown as it was first listed, and a statement as it was written.
 
 Pasted text often carries invisible marks. A story, a question, a supposition and a name to hide are read as though these weren't there, and they're never shown: U+00AD, U+061C, U+200B, U+200E, U+200F, U+202A to U+202E, U+2060, U+2066 to U+2069, and U+FEFF.
+
+Other look-alikes stay different, so they can still turn a return into a new episode. That includes the joiners U+200C and U+200D, and the wide colon `：` begins no note.
 
 The first colon that doesn't have a digit (0 to 9) directly on both sides ends the name and begins the note, with or without a space. So `the 10:30 train` is a name. Later colons belong to the note. A title's colon needs no space either.
 

@@ -138,10 +138,22 @@ fn cut_at_colon(text: Str) -> (Str, Str?) {
 
 fn is_digit_at(text: Str, at: Int) -> Bool { text.get(at) is some(byte) and byte.is_digit() }
 
-// Words match whatever their case or apostrophes, and however many full stops they end with.
+const plain_spellings: List<(Text, Text)> = [
+  ("’", "'"),
+  ("‘", "'"),
+  ("\u{2bc}", "'"),
+  ("“", "\""),
+  ("”", "\""),
+  ("…", "..."),
+]
+
+// Words match whatever their case, however their quotation marks, apostrophes and ellipses are
+// typed, and however many full stops they end with.
 fn keys_of(text: Str) -> List<Text> {
-  straight = text.replace("’", "'").replace("‘", "'")
-  straight.words().map(word => unicode.name_key(word.trim_end_chars(".")))
+  // Case goes first, since folding the letter ŉ gives a U+02BC.
+  var key = unicode.name_key(text)
+  for (typeset, plain) in plain_spellings { key = key.replace(typeset, plain) }
+  key.words().map(word => copy word.trim_end_chars("."))
 }
 
 fn Draft.add_title_or_statement(edit self, line_number: Int, line: Str) {
