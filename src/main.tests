@@ -1032,3 +1032,43 @@ test "a joiner is part of a name" with scenarios {
       }
   })
 }
+
+test "a hidden episode that's on a circle isn't dimmed" with scenarios {
+  with_tool(() => {
+    stops = run_command("--hide 'the shot' --svg -", input: alibi).stdout
+      .lines()
+      .filter(line => line.starts_with("<g class=\"stop"))
+      .map(line => line.contains("bystander"))
+    expect stops == [true, true, false, false, false, false, true]
+  })
+}
+
+test "a conflict through a hidden episode is reported and drawn in full" with scenarios {
+  story = "- dinner\n- walk\n- shot\ndinner before walk\nwalk before shot\nshot before dinner\n"
+  with_tool(() => {
+    expect run_command("--hide walk --svg out.svg", input: story) == CommandResult {
+      exit_code: 1,
+      stdout: """
+        Telling order
+          1. dinner
+          2. walk
+          3. shot
+
+        These 3 statements can't all be true
+          line 4: dinner before walk
+          line 5: walk before shot
+          line 6: shot before dinner
+        because time would run in a circle:
+          dinner ends before walk starts (line 4)
+          walk starts before walk ends (it takes time)
+          walk ends before shot starts (line 5)
+          shot starts before shot ends (it takes time)
+          shot ends before dinner starts (line 6)
+          dinner starts before dinner ends (it takes time)
+
+        """,
+    }
+
+    expect read_file("out.svg") == run_command("--svg -", input: story).stdout
+  })
+}
