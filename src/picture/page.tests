@@ -587,22 +587,38 @@ test "the bars and the questions are as though the hidden episodes weren't there
     == texts_in(alone.cut_text("Left open").1 else "", "<t")
 }
 
-test "hiding only dims stops on the reader's line, and changes no ring" (seed: u64) {
-  whole = each(tales.possible(seed), tales.doubtful(seed))
+test "no episode that a ring names is dimmed, whatever is hidden" (seed: u64) {
+  story = tales.hiding(each(tales.doubtful(seed), tales.supposing(seed)), seed)
+  svg = picture_of(story)
+  steps = conflict_boxes(svg).flat_map(box => read_circle(story, box).steps)
+  named = steps.map(step => copy story.names[step.from.episode])
+  for stop in groups(svg, "stop bystander") {
+    expect not named.has(texts_in(stop, "<text class=\"name\"").join(" "))
+  }
+}
+
+test "hiding only dims stops on the reader's line, and changes nothing if there's a ring" (
+  seed: u64,
+) {
+  whole = each(tales.possible(seed), tales.doubtful(seed), tales.supposing(seed))
   story = tales.hiding(whole, seed)
   (svg, plain) = (picture_of(story), picture_of(whole))
+  if not conflict_boxes(plain).is_empty() {
+    expect svg == plain
+    return
+  }
+
   (stops, plain_stops) = (groups(svg, "stop"), groups(plain, "stop"))
   expect stops.size == story.telling.size
   for position, stop in story.telling {
     // A narrower picture may break a caption's lines elsewhere.
     expect texts_in(stops[position], "<text").join(" ")
       == texts_in(plain_stops[position], "<text").join(" ")
-    expect stops[position].contains("bystander")
-      == (story.hidden.has(stop.episode) or plain_stops[position].contains("bystander"))
+    expect stops[position].contains("bystander") == story.hidden.has(stop.episode)
   }
 
   expect texts_in(svg, "<text class=\"turn") == texts_in(plain, "<text class=\"turn")
-  expect conflict_boxes(svg) == conflict_boxes(plain)
+  expect conflict_boxes(svg).is_empty()
 }
 
 test "bars that lack an episode say which, and no other picture does" (seed: u64) {
