@@ -1,7 +1,7 @@
 # Notes
 
 ## Open questions about the spec
-- Should a hidden episode's stops be dimmed in the picture of an impossible story, even if it's on a circle? The ticket dims them in "the picture", so they are. But there a dimmed stop otherwise means an episode that's on no circle. The rings still name it.
+None.
 
 ## Rules that must always hold
 1. The bars that I'm shown agree with every statement that I wrote.
@@ -19,6 +19,7 @@
 13. A story order or a set of bars that lacks an episode always says which.
 14. A picture keeps all of its stops, soft edges and hidden names, on paper or beside another picture.
 15. The invisible marks that README.md lists never change a report, a picture or an exit code.
+16. An episode that's on a circle that I'm shown is never dimmed.
 
 In a trial reading, "my statements" are those that aren't set aside, and the suppositions. They always include those about a hidden episode, so an order that follows through one stays settled.
 
@@ -38,7 +39,7 @@ In a trial reading, "my statements" are those that aren't set aside, and the sup
 - `A ends when B` and the like are refused, since they don't say which edge of B is meant.
 - A story needs at least one episode, and has at most one title.
 - The circles that are shown share no statement, and the story is possible without all of their statements. So mending one circle may bring another to light.
-- An impossible story still gets its reader's line, with the episodes that are hidden or on no circle dimmed. Hiding changes nothing else in its report or picture.
+- An impossible story still gets its reader's line, with the episodes that are on no circle dimmed.
 - The picture asks at most eight of the open questions, those whose edges are closest in the drawn order, and says how many there are.
 - A question or a supposition is one line. One with any line break among its words, even a plain one, is refused, and so is one that's blank, a comment, a title or an episode.
 - Faulty options are reported in this order: `--ask` with `--svg -`, the lines to set aside, the suppositions, the questions, and the episodes to hide, each as given, and last that none is left to show. A `--without` that isn't a number is reported among them.

@@ -124,7 +124,7 @@ One loosely placed episode blurs all of its neighbors. In stories/emily.story, l
 
 - A hidden episode has no edges in the story order, and no bar. It gives the others no `?`, soft edge or open question. Its stops stay, and in the picture they're dimmed and have no link.
 - The hidden episodes are named just before the story order, and under the bars.
-- What you said about a hidden episode still counts. If A is before it and B is after it, A is still before B. Answers and conflicts are the same as without `--hide`, and it makes no trial reading.
+- What you said about a hidden episode still counts. If A is before it and B is after it, A is still before B. Answers are the same as without `--hide`, and so are an impossible story's report and picture. It makes no trial reading.
 - An unknown name is a faulty option, and so is hiding every episode.
 
 ## Reading the picture
@@ -177,7 +177,7 @@ Only tested:
 - No fewer rows would do, and all the edges that must coincide are grouped together.
 - An answer cites statements in the order that they were written. If single statements would do, it cites the first. An open answer compares the right four pairs of edges.
 - The options. A question or a supposition reads as it would on a line of the story. Generated trial readings give the same report, exit code and bars as the edited story.
-- Hiding. The story order, rows, sharp and soft edges and open questions are what you'd get by deleting the hidden episodes, and writing out every order that followed through them. The telling, the answers and the conflicts don't change.
+- Hiding. The story order, rows, sharp and soft edges and open questions are what you'd get by deleting the hidden episodes, and writing out every order that followed through them. The telling, the answers, the conflicts and an impossible story's picture don't change, and no episode on a ring is dimmed.
 - Reading the text. Generated stories are written in all the wordings above, and have to read back line for line. A line with two readings has to be refused, and so does a statement with a dash. Invisible marks, scattered through a story and its options, have to change nothing.
 - The report. Tests read its telling order, story order, open orders, circles, answers, hidden names and a trial reading's changes back from its words.
 - The picture. Tests read its stops, links, bars, rows, sharp and soft edges, dotted lines, questions, rings, hidden names and a trial reading's changes back from the finished SVG.

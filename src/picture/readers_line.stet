@@ -47,8 +47,7 @@ pub fn draw(story: Story, verdict: Verdict, top: Int, width: Int) -> Panel {
     """)
   for position, stop in story.telling {
     shapes = draw_stop(position, stop.episode, captions[position], xs[position], y)
-    is_dimmed = not story.shows(stop.episode) or is_bystander(verdict, stop.episode)
-    class = if is_dimmed { "stop bystander" } else { "stop" }
+    class = if is_dimmed(story, verdict, stop.episode) { "stop bystander" } else { "stop" }
     drawing.add("<g class=\"{class}\">{shapes}</g>\n")
   }
 
@@ -57,10 +56,13 @@ pub fn draw(story: Story, verdict: Verdict, top: Int, width: Int) -> Panel {
   Panel { drawing, bottom: y + radius }
 }
 
-// In an impossible story, the episodes that are on no circle are dimmed.
-fn is_bystander(verdict: Verdict, episode: Episode) -> Bool {
-  verdict is :impossible(circles)
-    and not circles.any(circle => circle.steps.any(step => step.link.from.episode == episode))
+// An episode is dimmed if it has no part in what's drawn below, which is either bars or circles.
+fn is_dimmed(story: Story, verdict: Verdict, episode: Episode) -> Bool {
+  match verdict {
+    :possible(_) => not story.shows(episode)
+    :impossible(circles) =>
+      not circles.any(circle => circle.steps.any(step => step.link.from.episode == episode))
+  }
 }
 
 type Style = name | note
