@@ -1072,3 +1072,19 @@ test "a conflict through a hidden episode is reported and drawn in full" with sc
     expect read_file("out.svg") == run_command("--svg -", input: story).stdout
   })
 }
+
+test "a repeated --svg is refused before any file is read" with scenarios {
+  arguments = each(
+    "tale --svg a.svg --svg b.svg",
+    "--svg b.svg tale --svg=b.svg",
+    "--svg - --svg -",
+    "tale --svg - --svg b.svg",
+    "tale --svg a.svg --svg -",
+    "missing --svg a.svg --hide duel --svg tale --svg b.svg",
+  )
+  with_tool(() => {
+    write_file("a.svg", "<svg old")
+    expect run_command(arguments, input: tale) == refusal("--svg was given twice")
+    expect read_file("a.svg") == "<svg old" and read_file("b.svg") is none
+  })
+}
