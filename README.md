@@ -11,7 +11,7 @@
 
 With no file, it reads standard input. It exits with 0 for a possible story, 1 for an impossible one, 2 for input that it can't read, and 3 for output that it can't write.
 
-`--svg` replaces an existing file only if it's empty or its first bytes are `<svg `, as in the program's own pictures, and never if it reads as a story. Any other file, even an SVG that begins with `<?xml`, is left as it was. Then nothing is printed but a message, and the exit code is 2.
+`--svg` replaces an existing file only if it's empty or its first bytes are `<svg `, as in the program's own pictures, and never if it reads as a story. Any other file, even an SVG that begins with `<?xml`, is left as it was. Then nothing is printed but a message, and the exit code is 2. A second `--svg` is refused in the same way, before any file is read.
 
 ## Writing a story
 

@@ -117,7 +117,7 @@ fn present(inquiry: Inquiry, verdict: Verdict, svg: cli.FileOrDash?) {
 }
 
 fn main() -> u8 {
-  options = cli.read<Options>("storytime") catch e { return cli.report(e) }
+  options = cli.read<Options>("storytime", reject_repeats: true) catch e { return cli.report(e) }
   bytes = io.reader_or_stdin(options.file?.path()).read_all() catch e {
     return complain(:bad_input, "{e}")
   }

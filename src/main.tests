@@ -1084,7 +1084,7 @@ test "a repeated --svg is refused before any file is read" with scenarios {
   )
   with_tool(() => {
     write_file("a.svg", "<svg old")
-    expect run_command(arguments, input: tale) == refusal("--svg was given twice")
+    expect run_command(arguments, input: tale) == refusal("--svg was given twice (see --help)")
     expect read_file("a.svg") == "<svg old" and read_file("b.svg") is none
   })
 }
