@@ -38,7 +38,7 @@ def browse(name, document, *options):
 
 # A page's content clips to the printable area, scales and moves the picture, and fills its paper.
 PRINTED_PART = re.compile(
-    rb"(\S+) (\S+) (\S+) (\S+) re\nW\* n\nq\n(\S+) 0 0 (\S+) (\S+) (\S+) cm\n"
+    rb"\n(\S+) (\S+) (\S+) (\S+) re\nW\* n\nq\n(\S+) 0 0 (\S+) (\S+) (\S+) cm\n"
     rb"(?:.*\n){1,3}0 0 (\d+) (\d+) re\nf\n"
 )
 DOTS_PER_PIXEL = 300 / 96
