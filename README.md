@@ -136,9 +136,9 @@ One loosely placed episode blurs all of its neighbors. In stories/emily.story, l
 
 ## Printing or pasting the picture
 
-Printed from a browser, the picture shrinks in proportion to the paper's width, and a tall one runs on to more pages. A story with many stops comes out small, so try landscape.
+Printed from a browser, the picture shrinks in proportion to the paper's width, and a tall one runs on to more pages. A story with many stops comes out small, so try wider paper or landscape.
 
-You can paste any number of pictures into one web page, and each looks as it does alone. The same input always gives the same bytes.
+You can paste any number of pictures into one web page, and each looks as it does alone. The same input always gives the same bytes. So if you paste the very same picture twice, both use the first one's bars, and Chromium paints neither's while the page hides the first.
 
 A page's other styles can alter a pasted picture, and the picture's styles can alter the page, since it uses common class names such as `title`, `note` and `link`. Showing it with `<img>` is safe from both. The page then decides its size on paper, so let it shrink:
 
