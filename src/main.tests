@@ -5,6 +5,7 @@ import shlex
 import server/scenarios {
   CommandResult, main_host, read_file, read_file_bytes, run_command, write_file,
 }
+import ./picture/reading { bars_in, findings_in, stops_in }
 import ./tales
 
 const tale = "- wake\n- storm\nstorm before wake\n"
@@ -368,7 +369,7 @@ test "setting a line aside can make a story possible" with scenarios {
     }
 
     svg = run_command("--without 6 --svg -", input: dinner).stdout
-    expect read_file("out.svg") == svg and svg.count("<g class=\"bar\">") == 3
+    expect read_file("out.svg") == svg and bars_in(svg).size == 3
     expect svg.contains(">Trial reading<")
     expect svg.contains(">without line 6: shot during dinner: the Colonel<")
   })
@@ -387,18 +388,6 @@ test "with a faulty option, nothing is printed or saved" with scenarios {
       "without 1: that line isn't a statement\nstorytime: supposition 1: no episode is named \"duel\""
     )
     expect read_file("out.svg") is none
-  })
-}
-
-// Keeps the shapes that say what happened when, without the heights that a heading pushes down, or
-// the hash that makes a picture's ids its own.
-fn findings_in(svg: Str) -> List<Text> {
-  drawn = svg.cut_text("As told").1 else panic("a picture has a reader's line")
-  hash = drawn.cut_text(" id=\"storytime-").1?.first_bytes(16) else panic("a bar has an id")
-  drawn.replace(hash, "").split('<').map(shape => {
-    (tag, words) = shape.cut('>')
-    ends = [" y", " cy", " d=", " transform"].filter_map(height => tag.find_bytes(height))
-    "{tag[..ends.min() else tag.size]}>{words else ""}"
   })
 }
 
@@ -701,8 +690,8 @@ test "a hidden episode keeps its stop, and no longer blurs the rest" with scenar
 
     svg = run_command("tale --hide 'taxes remitted' --svg -").stdout
     expect read_file("out.svg") == svg and not svg.lower_ascii().contains("trial")
-    expect svg.count("<g class=\"bar\">") == 4 and svg.count("class=\"firm") == 8
-    expect svg.count("class=\"link\"") == 5 and svg.count("class=\"stop bystander\"") == 1
+    expect bars_in(svg).size == 4 and svg.count("class=\"firm") == 8
+    expect svg.count("class=\"link\"") == 5 and stops_in(svg).count(stop => stop.is_dimmed) == 1
     expect svg.contains(">Hidden episodes<") and not svg.contains("class=\"question\"")
   })
 }
@@ -1035,11 +1024,8 @@ test "a joiner is part of a name" with scenarios {
 
 test "a hidden episode that's on a circle isn't dimmed" with scenarios {
   with_tool(() => {
-    stops = run_command("--hide 'the shot' --svg -", input: alibi).stdout
-      .lines()
-      .filter(line => line.starts_with("<g class=\"stop"))
-      .map(line => line.contains("bystander"))
-    expect stops == [true, true, false, false, false, false, true]
+    stops = stops_in(run_command("--hide 'the shot' --svg -", input: alibi).stdout)
+    expect stops.map(stop => stop.is_dimmed) == [true, true, false, false, false, false, true]
   })
 }
 

@@ -3,13 +3,10 @@
 // use a new property, look at its effect in a browser, and then add it to `is_harmless`.
 import html
 import html/css_syntax
-import ../chronology
 import ../samples { story_from }
 import ../story { Story }
 import ../tales
-import ./page
-
-fn picture_of(story: Story) -> Text { page.draw(story, chronology.judge(story)) }
+import ./reading { picture_of }
 
 type Declaration { selectors: Text, property: Text, value: Text }
 type Element { name: Text, classes: List<Text> }
