@@ -15,8 +15,10 @@ fn with_tool(scene: fn()) {
   scenarios.run(main, autostart: false, files: [("tale", tale)], scene)
 }
 
-fn refusal(message: Str) -> CommandResult {
-  CommandResult { exit_code: 2, stderr: "storytime: {message}\n" }
+fn refusal(message: Str) -> CommandResult { refusals([message]) }
+
+fn refusals(messages: [Text]) -> CommandResult {
+  CommandResult { exit_code: 2, stderr: messages.map(message => "storytime: {message}\n").join("") }
 }
 
 test "a story comes from a file or from standard input" with scenarios {
@@ -100,9 +102,8 @@ test "input that can't be read exits with 2, and says why" with scenarios {
     expect run_command("x") == refusal("\"x\": no such file or folder")
     expect run_command("", input: "")
       == refusal("there are no episodes: list each on a line, as in \"- storm\"")
-    expect run_command("", input: "{tale}strom meets wake\n-") == refusal(
-      "line 4: no episode is named \"strom\"\nstorytime: line 5: this episode has no name"
-    )
+    expect run_command("", input: "{tale}strom meets wake\n-")
+      == refusals(["line 4: no episode is named \"strom\"", "line 5: this episode has no name"])
 
     write_file("latin", [u8(45), 0xe9])
     expect run_command("latin") == refusal("the story isn't UTF-8 text")
@@ -111,7 +112,7 @@ test "input that can't be read exits with 2, and says why" with scenarios {
 
 fn dash_refusal(line_numbers: [Int]) -> CommandResult {
   message = "this reads as a statement, so drop its dash or rename the episode"
-  refusal(line_numbers.map(number => "line {number}: {message}").join("\nstorytime: "))
+  refusals(line_numbers.map(number => "line {number}: {message}"))
 }
 
 test "a statement with a dash is refused" with scenarios {
@@ -384,9 +385,10 @@ test "a story's own mistakes are reported alone, even on a line that's set aside
 
 test "with a faulty option, nothing is printed or saved" with scenarios {
   with_tool(() => {
-    expect run_command("tale --svg out.svg --suppose 'duel meets wake' --without 1") == refusal(
-      "without 1: that line isn't a statement\nstorytime: supposition 1: no episode is named \"duel\""
-    )
+    expect run_command("tale --svg out.svg --suppose 'duel meets wake' --without 1") == refusals([
+      "without 1: that line isn't a statement",
+      "supposition 1: no episode is named \"duel\"",
+    ])
     expect read_file("out.svg") is none
   })
 }
@@ -631,9 +633,10 @@ test "a faulty question is reported along with the other faulty options" with sc
       "--without 3 --ask 'dinner before walk' --ask 'duel before walk'",
       input: dinner,
     )
-    expect run == refusal(
-      "without 3: that line isn't a statement\nstorytime: question 2: no episode is named \"duel\""
-    )
+    expect run == refusals([
+      "without 3: that line isn't a statement",
+      "question 2: no episode is named \"duel\"",
+    ])
   })
 }
 
