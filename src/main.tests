@@ -23,10 +23,84 @@ test "a story comes from a file or from standard input" with scenarios {
   })
 }
 
+test "edges that must coincide share a line, and those that only may are marked" with scenarios {
+  story = """
+    - siege
+    - famine
+    - war
+    - truce
+    famine coincides with siege
+    war starts no later than siege starts
+    siege ends during war
+    truce begins when war ends
+
+    """
+  with_tool(() => {
+    expect run_command("", input: story) == CommandResult {
+      stdout: """
+        Telling order
+          1. siege
+          2. famine (same start)
+          3. war (starts no later)
+          4. truce (starts later)
+
+        Story order: one of several that fit, with ? on whatever is left open
+          [1] ? war starts (may coincide with [2])
+          [2] ? siege starts = famine starts (may coincide with [1])
+          [3]   siege ends = famine ends
+          [4]   war ends = truce starts
+          [5]   truce ends
+
+        """,
+    }
+  })
+}
+
 test "a conflict exits with 1" with scenarios {
   with_tool(() => {
     run = run_command("", input: "{tale}wake before storm")
     expect run.exit_code == 1 and run.stdout.contains("line 4: wake before storm")
+  })
+}
+
+test "each circle is reported, even one of a single statement" with scenarios {
+  story = """
+    - dinner
+    - walk
+    - shot
+    - dawn
+    shot during shot
+    shot before dawn
+    dinner meets walk
+    walk meets dinner
+
+    """
+  with_tool(() => {
+    expect run_command("", input: story) == CommandResult {
+      exit_code: 1,
+      stdout: """
+        Telling order
+          1. dinner
+          2. walk
+          3. shot
+          4. dawn
+
+        This statement can't be true
+          line 5: shot during shot
+        because time would run in a circle:
+          shot starts before shot starts (line 5)
+
+        These two statements can't both be true
+          line 7: dinner meets walk
+          line 8: walk meets dinner
+        because time would run in a circle:
+          dinner starts before dinner ends (it takes time)
+          dinner ends no later than walk starts (line 7)
+          walk starts before walk ends (it takes time)
+          walk ends no later than dinner starts (line 8)
+
+        """,
+    }
   })
 }
 
@@ -101,6 +175,34 @@ test "a name may hold a phrase, unless there's an episode on each side of it" wi
     }
 
     expect run_command("", input: "{story}- Tom") == dash_refusal([1])
+  })
+}
+
+test "a statement may come first, in another case, and in a file with CR LF" with scenarios {
+  story = "# second draft\r\nthe night before is before THE STRASSE\r\n\r\n- the Straße\r\n- the night before\r\n"
+  with_tool(() => {
+    expect run_command("-", input: story) == CommandResult {
+      stdout: """
+        Telling order
+          1. the Straße
+          2. the night before (starts earlier)
+
+        Story order: the only one that fits
+          [1]   the night before starts
+          [2]   the night before ends
+          [3]   the Straße starts
+          [4]   the Straße ends
+
+        """,
+    }
+  })
+}
+
+test "a statement with two readings exits with 2" with scenarios {
+  story = "- the war\n- the war starts\n- the feast\nthe war starts during the feast\n"
+  with_tool(() => {
+    expect run_command("", input: story)
+      == refusal("line 4: this can be read in more than one way, so rename one of its episodes")
   })
 }
 

@@ -236,8 +236,10 @@ test "questions don't change the picture, and are refused if only that is printe
     asking = "tale --ask 'wake before storm' --ask 'storm before wake'"
     expect run_command("{asking} --svg out.svg") == run_command(asking)
     expect read_file("out.svg") == run_command("tale --svg -").stdout
-    expect run_command("{asking} --svg -")
-      == refusal("--ask can't be used with --svg -, which prints only the picture")
+
+    refused = refusal("--ask can't be used with --svg -, which prints only the picture")
+    expect run_command("{asking} --svg -") == refused
+    expect run_command("--ask 'storm before wake' --svg -", input: "- wake\n- storm\n") == refused
   })
 }
 

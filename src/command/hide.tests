@@ -116,6 +116,46 @@ test "an order that follows through a hidden episode stays settled" with scenari
   })
 }
 
+test "shown edges keep their order and their ties where they meet hidden ones" with scenarios {
+  story = """
+    - dream
+    - wake
+    - rumor
+    - storm
+    - dawn
+    storm meets dream
+    dream meets rumor
+    rumor meets wake
+    dawn starts when rumor ends
+    wake ends during dawn
+
+    """
+  with_tool(() => {
+    expect run_command("--hide rumor --hide dream", input: story) == CommandResult {
+      stdout: """
+        Telling order
+          1. dream
+          2. wake (starts later)
+          3. rumor (starts earlier)
+          4. storm (starts earlier)
+          5. dawn (starts later)
+
+        Hidden episodes
+          dream
+          rumor
+
+        Story order: the only one that fits
+          [1]   storm starts
+          [2]   storm ends
+          [3]   wake starts = dawn starts
+          [4]   wake ends
+          [5]   dawn ends
+
+        """,
+    }
+  })
+}
+
 test "an episode can be hidden in a trial reading" with scenarios {
   with_tool(() => {
     run = run_command(

@@ -40,6 +40,10 @@ test "two unrelated episodes are reported as open, and drawn with no sharp edge"
 test "a picture that can't be saved exits with 3" with scenarios {
   with_tool(() => {
     expect run_command("tale --svg nowhere/out.svg").exit_code == 3
+    expect run_command("--svg nowhere/out.svg", input: "- wake\n") == CommandResult {
+      exit_code: 3,
+      stderr: "storytime: \"nowhere/out.svg\": no such file or folder\n",
+    }
   })
 }
 
@@ -75,6 +79,15 @@ test "the picture doesn't replace a story that came through standard input" with
     run = run_command("--svg tale", input: tale)
     expect read_file("tale") == tale
     expect run == refusal("the picture would overwrite a story")
+  })
+}
+
+test "the picture doesn't replace a story that begins as a picture does" with scenarios {
+  story = "<svg meets wake\n- <svg\n- wake\n"
+  with_tool(() => {
+    write_file("tale", story)
+    expect run_command("tale --svg tale") == refusal("the picture would overwrite a story")
+    expect read_file("tale") == story
   })
 }
 
