@@ -46,6 +46,8 @@ pub spec fn Verdict.is_about(self, story: Story) -> Bool {
   }
 }
 
+// Hidden episodes are ordered along with the rest, and only then left out. So what's said of them
+// still counts, and the shown edges are in an order that the whole story could have.
 pub fn judge(story: Story) -> Verdict {
   claim result.is_about(story)
 
@@ -53,46 +55,60 @@ pub fn judge(story: Story) -> Verdict {
   if not conflicts.is_empty() { return :impossible(conflicts) }
 
   precedence = Precedence.of(story)
-  whole = ordered_instants(precedence)
-  timing = spans_in(whole, story)
+  instants = order_whole_story(precedence)
+  timing = timing_of(story, instants)
   if not story.allows(timing) { panic("without a circle, the order fits every statement") }
 
-  times =
-    List.filled_by(whole.size, time => time).filter(time => story.shows(whole[time][0].episode))
-  instants = times.map(time => shown_edges(story, whole[time]))
-  :possible(Chronology { precedence, instants, spans: shown_spans(story, timing, times) })
+  :possible(without_hidden(precedence, instants, timing))
 }
 
-// Orders every edge, with the shown ones as they'd be if no others were there. An instant's shown
-// edges come first in it.
-fn ordered_instants(precedence: Precedence) -> List<Instant> {
+// Orders every edge, hidden or not. The shown ones come out as they would with no others there.
+fn order_whole_story(precedence: Precedence) -> List<Instant> {
   claim every instant in result { always_coincide(precedence.story, instant) }
 
   all = List.filled_by(precedence.story.edge_count(), index => Edge.at_index(index))
   shown = all.filter(edge => precedence.story.shows(edge.episode))
   hidden = all.filter(edge => not precedence.story.shows(edge.episode))
+
+  // An instant is ranked by its first edge, and ties go by that edge's position in this list. The
+  // shown edges are listed first, so an instant that has one is never placed by a hidden edge.
   edges = shown + hidden
-  var groups = List<((Int, Int), Instant)>()
+  var ranked = List<(Rank, Instant)>()
   for edge in edges {
-    invariant every group in groups { always_coincide(precedence.story, group.1) }
+    invariant every entry in ranked { always_coincide(precedence.story, entry.1) }
 
     together = edges.filter(other => precedence.order(edge, other) is :same)
-    if together[0] != edge { continue }
-
-    // In a tie, starts go first, so that unrelated episodes are drawn side by side and not in a
-    // line. Only hidden instants can tie and yet have an order, which the hidden edges then give
-    // them.
-    tiebreak = if precedence.story.shows(edge.episode) {
-      Int(edge.side is :end)
-    } else {
-      lateness(precedence, hidden, edge)
+    if together[0] == edge {
+      ranked.push((rank_of(precedence, edge, shown, hidden), together))
     }
-
-    groups.push(((lateness(precedence, shown, edge), tiebreak), together))
   }
 
-  groups.sort_by(((scores, _)) => scores)
-  groups.map(((_, instant)) => instant)
+  ranked.sort_by(((rank, _)) => rank)
+  ranked.map(((_, instant)) => instant)
+}
+
+// Where an instant goes. Each field only breaks the ties of those above it.
+type Rank {
+  // This puts two linked instants in order if either has a shown edge.
+  lateness_among_shown: Int,
+
+  // Starts go first, so that unrelated episodes are drawn side by side and not in a line.
+  is_shown_end: Bool = false,
+
+  // This puts two linked instants in order if both are wholly hidden. It's 0 for any other, so
+  // hidden edges never reorder the shown ones.
+  lateness_among_hidden: Int = 0,
+}
+
+Rank is Ordered
+
+fn rank_of(precedence: Precedence, edge: Edge, shown: [Edge], hidden: [Edge]) -> Rank {
+  lateness_among_shown = lateness(precedence, shown, edge)
+  if precedence.story.shows(edge.episode) {
+    Rank { lateness_among_shown, is_shown_end: edge.side is :end }
+  } else {
+    Rank { lateness_among_shown, lateness_among_hidden: lateness(precedence, hidden, edge) }
+  }
 }
 
 // Counts those of the edges that are known to be behind this one, less those ahead. That never
@@ -106,20 +122,37 @@ fn lateness(precedence: Precedence, edges: [Edge], edge: Edge) -> Int {
   })
 }
 
-fn spans_in(instants: [Instant], story: Story) -> List<Span> {
+// Each edge's time is the index of its instant.
+fn timing_of(story: Story, instants: [Instant]) -> List<Span> {
   claim every span in result {
     0 <= span.start <= instants.size and 0 <= span.end <= instants.size
   }
 
-  var places = List.filled(story.edge_count(), 0)
-  for place, instant in instants {
-    for edge in instant { places[edge.index()] = place }
+  var times_by_edge = List.filled(story.edge_count(), 0)
+  for time, instant in instants {
+    for edge in instant { times_by_edge[edge.index()] = time }
   }
 
   List.filled_by(story.names.size, episode => Span {
-    start: places[start_of(episode).index()],
-    end: places[end_of(episode).index()],
+    start: times_by_edge[start_of(episode).index()],
+    end: times_by_edge[end_of(episode).index()],
   })
+}
+
+// Takes the whole story's instants and timing, and drops the hidden edges and any instant that had
+// no others. What's left keeps its order, so the whole timing still shows that it could happen.
+fn without_hidden(take precedence: Precedence, instants: [Instant], timing: [Span]) -> Chronology {
+  proved require precedence.story.allows(timing), has_timing(precedence.story)
+  proved require every instant in instants { always_coincide(precedence.story, instant) }
+  claim result.precedence.story == (old precedence).story
+
+  story = precedence.story
+  shown_times = List
+    .filled_by(instants.size, time => time)
+    .filter(time => instants[time].any(edge => story.shows(edge.episode)))
+  shown_instants = shown_times.map(time => shown_edges(story, instants[time]))
+  spans = shown_spans(story, timing, shown_times)
+  Chronology { precedence, instants: shown_instants, spans }
 }
 
 fn shown_edges(story: Story, instant: Instant) -> Instant {
@@ -129,18 +162,20 @@ fn shown_edges(story: Story, instant: Instant) -> Instant {
   instant.filter(edge => story.shows(edge.episode))
 }
 
-// Replaces each time of a shown episode with its index among the times that are shown.
-fn shown_spans(story: Story, timing: [Span], times: [Int]) -> Map<Episode, Span> {
-  proved require story.allows(timing), is_rising(times)
+// Replaces each time of a shown episode with its place, which is its index in `shown_times`.
+fn shown_spans(story: Story, timing: [Span], shown_times: [Int]) -> Map<Episode, Span> {
+  proved require story.allows(timing), is_rising(shown_times)
   claim story.can_show(result)
 
-  var places = Map<Int, Size>()
-  for place, time in times {
+  var places_by_time = Map<Int, Size>()
+  for place, time in shown_times {
     invariant every key: Int {
-      if places.has(key) { places[key] < times.size and times[places[key]] == key }
+      if places_by_time.has(key) {
+        places_by_time[key] < shown_times.size and shown_times[places_by_time[key]] == key
+      }
     }
 
-    places[time] = place
+    places_by_time[time] = place
   }
 
   var spans = Map<Episode, Span>()
@@ -149,12 +184,12 @@ fn shown_spans(story: Story, timing: [Span], times: [Int]) -> Map<Episode, Span>
     invariant every edge: Edge {
       if spans.has(edge.episode) {
         index = spans[edge.episode].at(edge.side)
-        0 <= index < times.size and times[index] == time_of(edge, timing)
+        0 <= index < shown_times.size and shown_times[index] == time_of(edge, timing)
       }
     }
 
     if story.shows(episode) {
-      spans[episode] = Span { start: places[span.start], end: places[span.end] }
+      spans[episode] = Span { start: places_by_time[span.start], end: places_by_time[span.end] }
     }
   }
 
