@@ -1,35 +1,9 @@
 // Reads a story from its text. README.md describes the format.
-import unicode
 import ./phrases
+import ./problems { Problem }
 import ./relations { Relation }
+import ./spelling { keys_of, tidy_line }
 import ./story { Episode, Source, Statement, Stop, Story }
-
-pub type Problem =
-  | unusual_line_break
-  | second_title
-  | unnamed_episode
-  | reserved_name(Text)
-  | dashed_statement
-  | no_phrase
-  | unknown_episode(Text)
-  | missing_edge
-  | ambiguous
-
-pub fn Problem.message(self) -> Text {
-  match self {
-    :unusual_line_break =>
-      "this has an unusual line break in it, so use a plain new line or a space"
-    :second_title => "the story already has a title"
-    :unnamed_episode => "this episode has no name"
-    :reserved_name(name) => "a name can't begin with # or -, as \"{name}\" does"
-    :dashed_statement => "this reads as a statement, so drop its dash or rename the episode"
-    :no_phrase =>
-      "expected an episode, as in \"- storm\", or a statement, as in \"storm before wreck\""
-    :unknown_episode(name) => "no episode is named \"{name}\""
-    :missing_edge => "end this statement with \"starts\" or \"ends\", to say which you mean"
-    :ambiguous => "this can be read in more than one way, so rename one of its episodes"
-  }
-}
 
 pub data Mistake { line_number: Int, problem: Problem }
 pub type Unreadable = mistakes(List<Mistake>) | no_episodes
@@ -94,37 +68,6 @@ pub fn parse(text: Str) -> Story {
   draft.story
 }
 
-// Leaves just a line's words, with one space between each two.
-fn tidy_line(raw_line: Str) -> Text {
-  line = without_invisible_marks(raw_line)
-  if has_unusual_break(line) { fail Problem.unusual_line_break }
-  unicode.words(line).join(" ")
-}
-
-pub fn without_invisible_marks(text: Str) -> Text {
-  var kept = ""
-  for c in text.chars {
-    if not is_invisible_mark(c) { kept.push_char(c) }
-  }
-
-  kept
-}
-
-// Pasted text carries soft hyphens, spaces of no width and marks of direction. The joiners U+200C
-// and U+200D aren't among these, since they can be part of a word's spelling.
-fn is_invisible_mark(c: Char) -> Bool {
-  c is '\u{ad}' | '\u{200b}' | '\u{2060}' | '\u{feff}'
-    or c is '\u{61c}' | '\u{200e}' | '\u{200f}' | '\u{202a}'..='\u{202e}' | '\u{2066}'..='\u{2069}'
-}
-
-// Some editors show these as the end of a line and some don't, so what follows one may have been
-// meant as a line of its own. Only an option's value can hold a plain new line.
-fn has_unusual_break(line: Str) -> Bool {
-  unicode.trim(line).char_list().any(c => {
-    c is '\n' | '\r' | '\u{b}' | '\u{c}' | '\u{85}' | '\u{2028}' | '\u{2029}'
-  })
-}
-
 // A colon between two digits doesn't count, so that "the 10:30 train" can be a name.
 fn cut_at_colon(text: Str) -> (Str, Str?) {
   for at, byte in text.bytes {
@@ -137,24 +80,6 @@ fn cut_at_colon(text: Str) -> (Str, Str?) {
 }
 
 fn is_digit_at(text: Str, at: Int) -> Bool { text.get(at) is some(byte) and byte.is_digit() }
-
-const plain_spellings: List<(Text, Text)> = [
-  ("’", "'"),
-  ("‘", "'"),
-  ("\u{2bc}", "'"),
-  ("“", "\""),
-  ("”", "\""),
-  ("…", "..."),
-]
-
-// Words match whatever their case, however their quotation marks, apostrophes and ellipses are
-// typed, and however many full stops they end with.
-fn keys_of(text: Str) -> List<Text> {
-  // Case goes first, since folding the letter ŉ gives a U+02BC.
-  var key = unicode.name_key(text)
-  for (typeset, plain) in plain_spellings { key = key.replace(typeset, plain) }
-  key.words().map(word => copy word.trim_end_chars("."))
-}
 
 fn Draft.add_title_or_statement(edit self, line_number: Int, line: Str) {
   (heading, rest) = cut_at_colon(line)

@@ -1,14 +1,14 @@
-import random { Rng }
-import ./relations { Comparison, Side }
+import random
+import ./phrasings { pick, respelled, wordings }
 import ./tales
 
-fn relation_in(statement: Str) -> Relation {
+pub fn relation_in(statement: Str) -> Relation {
   [only] = parse("- a\n- b\n{statement}").statements else panic("there's one statement")
   expect only.subject == 0 and only.object == 1 and only.source == :line(3)
   only.relation
 }
 
-fn mistakes_in(text: Str) -> List<(Int, Problem)> {
+pub fn mistakes_in(text: Str) -> List<(Int, Problem)> {
   _ = parse(text) catch :mistakes(mistakes) {
     return mistakes.map(mistake => (mistake.line_number, mistake.problem))
   }
@@ -33,26 +33,6 @@ test "each phrase gives its relation" {
   expect relation_in("a starts after b begins") == :edges(:start, :later, :start)
   expect relation_in("a ends no later than b starts") == :edges(:end, :no_later, :start)
   expect relation_in("a starts no earlier than b ends") == :edges(:start, :no_earlier, :end)
-}
-
-test "case, spacing and a full stop don't matter" {
-  expect relation_in("  A \t Before\u{a0}B.") == :before
-}
-
-test "a name that trails off is the same name" {
-  expect parse("- the wait...\n- dawn\n- the wait").names == ["the wait...", "dawn"]
-  expect mistakes_in("- the wait...\n- dawn\ndawn after the wait....").is_empty()
-  expect mistakes_in("- dawn\ndawn after the wait...") == [(2, :unknown_episode("the wait"))]
-}
-
-test "the three apostrophes match each other, and each is shown as it was written" {
-  (listed, used) = (each("'", "’", "‘"), each("'", "’", "‘"))
-  (name, again) = ("Tom{listed}s fo{listed}c{listed}sle", "Tom{used}s fo{used}c{used}sle")
-  story = parse("- {name}\n- dawn\n- {again}\ndawn after {again}")
-  expect story.names == [name, "dawn"]
-  expect story.statements.map(said => (said.object, said.text)) == [(0, "dawn after {again}")]
-  expect mistakes_in("- {name}\n- dawn\n- dawn after {again}\ndawn after Mara{used}s")
-    == [(3, :dashed_statement), (4, :unknown_episode("Mara{used}s"))]
 }
 
 test "the telling keeps its order, and can return to an episode" {
@@ -120,49 +100,8 @@ test "a line is read or refused, and never skipped" {
   }
 }
 
-test "an unusual line break can't hide a line in a comment, a note or a name" {
-  line_break = each("\r", "\u{b}", "\u{c}", "\u{85}", "\u{2028}", "\u{2029}")
-  above = each("# why", "- c: in the rain", "- c", "title: Tide")
-  expect mistakes_in("- a\n- b\n{above}{line_break}a before b") == [(3, :unusual_line_break)]
-
-  // At either end of a line, it hides nothing.
-  expect parse("- a\n- b\n{line_break}a before b{line_break}\r\n").statements.size == 1
-}
-
 test "no text makes the parser panic" (name: Text, line: Text) {
   _ = parse("- {name}\n{name} before {line}\n{line}") catch _ {}
-}
-
-// The ways to say each relation, from README.md's table and not from phrases.stet.
-fn wordings(a: Str, relation: Relation, b: Str) -> List<Text> {
-  match relation {
-    :before => ["{a} before {b}", "{a} is before {b}", "{a} happens before {b}"]
-    :after => ["{a} after {b}", "{a} is after {b}", "{a} happens after {b}"]
-    :during => ["{a} during {b}", "{a} is during {b}", "{a} happens during {b}"]
-    :within => ["{a} within {b}", "{a} is within {b}", "{a} happens within {b}"]
-    :meets => ["{a} meets {b}"]
-    :contains => ["{a} contains {b}"]
-    :overlaps => ["{a} overlaps {b}", "{a} overlaps with {b}"]
-    :coincides => ["{a} coincides with {b}"]
-    :edge_during(side) => verbs_for(side).map(verb => "{a} {verb} during {b}")
-    :edges(left, comparison, right) => {
-      openings = verbs_for(left).map(verb => "{a} {verb} {words_for(comparison)} {b}")
-      full = openings.flat_map(opening => verbs_for(right).map(verb => "{opening} {verb}"))
-      if relation is :edges(:start, :same, :start) { full + openings } else { full }
-    }
-  }
-}
-
-fn verbs_for(side: Side) -> List<Text> {
-  if side is :start { ["starts", "begins"] } else { ["ends"] }
-}
-
-table words_for(comparison: Comparison) -> Str {
-  :earlier    => "before"
-  :no_later   => "no later than"
-  :same       => "when"
-  :no_earlier => "no earlier than"
-  :later      => "after"
 }
 
 test "every wording in the README gives its relation, and there are no others" {
@@ -176,8 +115,6 @@ test "every wording in the README gives its relation, and there are no others" {
 
   expect count == phrases.all.size
 }
-
-fn pick(edit rng: Rng, choices: [Text]) -> Text { copy choices[rng.below(choices.size)] }
 
 test "a written story reads back whole, however its lines are mixed and spaced" (seed: u64) {
   story = tales.doubtful(seed)
@@ -200,77 +137,6 @@ test "a written story reads back whole, however its lines are mixed and spaced" 
   }
 
   expect parse(lines.join(pick(edit rng, ["\n", "\r\n"]))) == Story { ..story, statements }
-}
-
-// Changes each word in the ways that README.md says don't matter.
-fn respelled(edit rng: Rng, text: Str) -> Text {
-  var words = List<Text>()
-  for word in text.words() {
-    cased = pick(edit rng, [unicode.lower(word), unicode.upper(word)])
-    words.push(cased + List.filled_by(rng.below(5), _ => pick(edit rng, [".", "…"])).join(""))
-  }
-
-  words.join(" ")
-}
-
-test "case and full stops change nothing, on any word of a name or a statement" (seed: u64) {
-  story = tales.doubtful(seed)
-  var rng = random.new(~seed), lines = List<Text>()
-  for stop in story.telling {
-    lines.push("- {respelled(edit rng, story.names[stop.episode])}")
-  }
-
-  for statement in story.statements {
-    (a, b) = (story.names[statement.subject], story.names[statement.object])
-    wording = pick(edit rng, wordings(a, statement.relation, b))
-    lines.push(respelled(edit rng, wording))
-  }
-
-  found = parse(lines.join("\n"))
-  expect found.telling.map(stop => stop.episode) == story.telling.map(stop => stop.episode)
-  expect found.statements.map(said => (said.subject, said.relation, said.object))
-    == story.statements.map(said => (said.subject, said.relation, said.object))
-}
-
-// The spellings in one row match each other, and none in another row. These come from README.md.
-const spellings: List<List<Text>> = [
-  ["'", "’", "‘", "\u{2bc}"],
-  ["\"", "“", "”"],
-  ["...", "…"],
-  ["ŉ", "\u{2bc}N", "'n"],  // Unicode gives ŉ the capital U+02BC N.
-  [".."],
-  ["‥"],
-  ["„"],
-  ["«"],
-  ["\u{2033}"],
-  ["`"],
-  ["\u{2bb}"],
-  ["\u{200c}"],
-  ["\u{200d}"],
-  ["："],
-  ["-"],
-  ["‐"],
-  [""],
-]
-
-test "two names are one episode just if their spellings match, wherever they're used" {
-  (row, other_row) = (each(0..spellings.size), each(0..spellings.size))
-  for listed in spellings[row] {
-    for used in spellings[other_row] {
-      (name, again) = ("{listed}a{listed}b c{listed}d", "{used}a{used}b c{used}d")
-      story = parse("- x{name}\n- dawn\n- x{again}\ndawn after x{again}")
-      episode = if row == other_row { 0 } else { 2 }
-      expect story.names[0] == "x{name}" and story.telling[2] == Stop { episode }
-      expect story.statements.map(said => (Int(said.object), said.text))
-        == [(episode, "dawn after x{again}")]
-
-      names = Names.of(story)
-      expect names.episode_named("x{again}") == episode
-      expect names.parse_statement(:line(4), "dawn after x{again}") == story.statements[0]
-      expect mistakes_in("- x{name}\n- dawn\n- dawn after x{again}")
-        == if row == other_row { [(3, :dashed_statement)] } else { [] }
-    }
-  }
 }
 
 type Name = List<Word> where 1 <= it.size <= 2

@@ -1,5 +1,6 @@
 // Reads what the command line says about a story.
 import ./parser { Names }
+import ./spelling
 import ./story { Episode, Source, Statement, Story }
 import ./trial
 
@@ -39,7 +40,7 @@ fn lines_of(story: Story, values: [Text], edit faults: List<Text>) -> Set<Source
   written = Set.of(story.statements.map(statement => statement.source))
   var lines = Set<Source>()
   for typed in values {
-    value = parser.without_invisible_marks(typed)
+    value = spelling.without_invisible_marks(typed)
     if value.to_int() is some(number) {
       if lines.add(:line(number)) and not written.has(:line(number)) {
         faults.push("without {number}: that line isn't a statement")
