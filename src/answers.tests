@@ -1,13 +1,13 @@
 import ./deduction
 import ./model { Saying }
-import ./parser { Names }
 import ./samples { chronology_of, story_from }
+import ./statements { NameIndex }
 import ./tales
 
 // The answer, with the text of each statement in its reason.
 fn asking(words: Str, statements: Str) -> (Bool, List<Text>)? {
   story = story_from("- a; - b; - c; - d; {statements}")
-  question = Names.of(story).parse_statement(:question(1), words)
+  question = NameIndex.of(story).parse_statement(:question(1), words)
   :forced(is_true, reason) = answer(chronology_of(story), question) else return none
   (is_true, reason.map(index => story.statements[index].text))
 }

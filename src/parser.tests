@@ -1,5 +1,7 @@
 import random
-import ./phrasings { pick, respelled, wordings }
+import ./phrasings { Word, pick, respelled, wordings }
+import ./relations { Relation }
+import ./story { Statement }
 import ./tales
 
 pub fn relation_in(statement: Str) -> Relation {
@@ -16,25 +18,6 @@ pub fn mistakes_in(text: Str) -> List<(Int, Problem)> {
   []
 }
 
-test "each phrase gives its relation" {
-  expect relation_in("a before b") == :before
-  expect relation_in("a happens after b") == :after
-  expect relation_in("a is during b") == :during
-  expect relation_in("a within b") == :within
-  expect relation_in("a meets b") == :meets
-  expect relation_in("a contains b") == :contains
-  expect relation_in(each("a overlaps b", "a overlaps with b")) == :overlaps
-  expect relation_in("a coincides with b") == :coincides
-  expect relation_in("a begins during b") == :edge_during(:start)
-  expect relation_in("a ends during b") == :edge_during(:end)
-  expect relation_in(each("a starts when b", "a begins when b")) == :edges(:start, :same, :start)
-  expect relation_in("a starts when b ends") == :edges(:start, :same, :end)
-  expect relation_in("a ends before b ends") == :edges(:end, :earlier, :end)
-  expect relation_in("a starts after b begins") == :edges(:start, :later, :start)
-  expect relation_in("a ends no later than b starts") == :edges(:end, :no_later, :start)
-  expect relation_in("a starts no earlier than b ends") == :edges(:start, :no_earlier, :end)
-}
-
 test "the telling keeps its order, and can return to an episode" {
   story =
     parse("\u{feff}Title: Tide\r\n# a comment\n- wake: rain: again\n\n- the 10:30 train\n-Wake:")
@@ -47,10 +30,6 @@ test "the telling keeps its order, and can return to an episode" {
 test "a statement can come first, and a name can hold a phrase" {
   story = parse("the night before before ever after\n- ever after\n- the night before")
   expect story.statements is [Statement { subject: 1, relation: :before, object: 0, .. }]
-}
-
-test "a statement with two readings is refused" {
-  expect mistakes_in("- a\n- a starts\n- b\na starts during b") == [(4, :ambiguous)]
 }
 
 test "a statement isn't mistaken for the title" {
@@ -87,8 +66,6 @@ test "every mistake is reported, in order" {
 
 test "a story needs an episode" { expect parse(each("", "title: x\n# y")) fails :no_episodes }
 
-type Word = a | b | before | starts | ends | when | during
-
 test "a line is read or refused, and never skipped" {
   words = [each(Word.all), each(Word.all), each(Word.all)]
   text = "- a\n- b\n- a starts\na {words.map(word => word.name).join(" ")}"
@@ -102,18 +79,6 @@ test "a line is read or refused, and never skipped" {
 
 test "no text makes the parser panic" (name: Text, line: Text) {
   _ = parse("- {name}\n{name} before {line}\n{line}") catch _ {}
-}
-
-test "every wording in the README gives its relation, and there are no others" {
-  var count = 0
-  for relation in tales.every_relation {
-    for statement in wordings("a", relation, "b") {
-      expect relation_in(statement) == relation
-      count += 1
-    }
-  }
-
-  expect count == phrases.all.size
 }
 
 test "a written story reads back whole, however its lines are mixed and spaced" (seed: u64) {
@@ -137,41 +102,6 @@ test "a written story reads back whole, however its lines are mixed and spaced" 
   }
 
   expect parse(lines.join(pick(edit rng, ["\n", "\r\n"]))) == Story { ..story, statements }
-}
-
-type Name = List<Word> where 1 <= it.size <= 2
-
-fn spelled(words: [Word]) -> Text { words.map(word => word.name).join(" ") }
-
-test "with names that are made of phrases' words, a line is read just if it has one reading" (
-  extra: List<Name>,
-  subject: Name,
-  object: Name,
-) {
-  names = Set.of(([subject, object] + extra.first_items(6)).map(name => spelled(name))).keys()
-  var readings = Map<Text, List<(Int, Relation, Int)>>()
-  for a, first in names {
-    for b, second in names {
-      for relation in tales.every_relation {
-        for line in wordings(first, relation, second) {
-          readings.get_or_insert(line, []).push((a, relation, b))
-        }
-      }
-    }
-  }
-
-  episodes = names.map(name => "- {name}\n").join("")
-  for relation in tales.every_relation {
-    for line in wordings(spelled(subject), relation, spelled(object)) {
-      if readings.get(line) is some([only]) {
-        statements = parse(episodes + line).statements
-        expect statements.map(read => (Int(read.subject), read.relation, Int(read.object)))
-          == [only]
-      } else {
-        expect mistakes_in(episodes + line) == [(names.size + 1, :ambiguous)]
-      }
-    }
-  }
 }
 
 // The lines that are refused, each of which has to be refused for its dash.
@@ -266,55 +196,4 @@ test "however a colon is spaced, it begins a note unless it joins two digits" (r
 test "a colon at either end of a line has no digit on that side" {
   expect parse("- act 1\n- act 1:").names == ["act 1"]
   expect mistakes_in("-:1") == [(1, :unnamed_episode)]
-}
-
-test "evidence changes no meaning, and is quoted after a colon and a space" {
-  (colon, evidence) = (each(":", ": ", " : "), each("p. 5", "b before a", "at 10:30: \"so\".", ""))
-  for relation in tales.every_relation {
-    for words in wordings("a", relation, "b") {
-      [plain] = parse("- a\n- b\n{words}").statements else panic("there's one statement")
-      text = if evidence.is_empty() { words } else { "{words}: {evidence}" }
-      expect parse("- a\n- b\n{words}{colon}{evidence}").statements == [Statement { ..plain, text }]
-    }
-  }
-}
-
-test "a colon between two digits doesn't begin the evidence" {
-  story = parse("- a\n- act 1\n- act 1:2\na before act 1:2\na before act 1 :2")
-  expect story.statements.map(said => (said.object, said.text))
-    == [(2, "a before act 1:2"), (1, "a before act 1: 2")]
-}
-
-test "a mistake is looked for in the statement, and not in its evidence" {
-  expect mistakes_in("- a\n- b\na before duel: p. 4\na ends when b: ends\nnote: a before b")
-    == [(3, :unknown_episode("duel")), (4, :missing_edge), (5, :no_phrase)]
-}
-
-fn supposed(text: Str) -> Statement {
-  Names.of(parse("- a\n- b")).parse_statement(:supposition(1), text)
-}
-
-test "a statement reads the same apart from the story as at its end" (seed: u64) {
-  story = tales.doubtful(seed)
-  episodes = story.names.map(name => "- {name}\n").join("")
-  names = Names.of(parse(episodes))
-  var rng = random.new(~seed)
-  for said in story.statements {
-    wording =
-      pick(edit rng, wordings(story.names[said.subject], said.relation, story.names[said.object]))
-    words = respelled(edit rng, wording).replace(" ", pick(edit rng, [" ", "\t ", "\u{a0}"]))
-    text = " {words}{pick(edit rng, ["", ":", ":p.  4", " : 10:30", "\n"])}"
-    expect [names.parse_statement(:line(story.names.size + 1), text)]
-      == parse(episodes + text).statements
-  }
-}
-
-test "apart from the story, nothing but one statement is read" {
-  expect supposed(each("", " ", "- c", "title: a before b", ": a before b")) fails :no_phrase
-  expect supposed("# a before b") fails :unknown_episode("# a")
-  expect supposed(each("- a before b", "-a before b: p. 4")) fails :dashed_statement
-
-  line_break = each("\n", "\r\n", "\r", "\u{2028}")
-  expect supposed("a before b: p. 4{line_break}b before a") fails :unusual_line_break
-  expect supposed("a before{line_break}b") fails :unusual_line_break
 }

@@ -3,6 +3,9 @@ import random { Rng }
 import unicode
 import ./relations { Comparison, Relation, Side }
 
+// Names that are made of these can be mistaken for a part of a phrase.
+pub type Word = a | b | before | starts | ends | when | during
+
 // The ways to say each relation, from README.md's table and not from phrases.stet.
 pub fn wordings(a: Str, relation: Relation, b: Str) -> List<Text> {
   match relation {

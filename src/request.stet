@@ -1,6 +1,6 @@
 // Reads what the command line says about a story.
-import ./parser { Names }
 import ./spelling
+import ./statements { NameIndex }
 import ./story { Episode, Source, Statement, Story }
 import ./trial
 
@@ -26,10 +26,11 @@ pub fn Request.apply(self, story: Story) -> Inquiry {
   }
 
   without = lines_of(story, @without, edit faults)
-  names = Names.of(story)
-  suppositions = statements_of(names, @suppositions, number => :supposition(number), edit faults)
-  questions = statements_of(names, @questions, number => :question(number), edit faults)
-  hidden = episodes_of(names, @hidden, edit faults)
+  name_index = NameIndex.of(story)
+  suppositions =
+    statements_of(name_index, @suppositions, number => :supposition(number), edit faults)
+  questions = statements_of(name_index, @questions, number => :question(number), edit faults)
+  hidden = episodes_of(name_index, @hidden, edit faults)
   if hidden.size == story.names.size { faults.push("--hide leaves no episode to show") }
   if not faults.is_empty() { fail Faulty { messages: faults } }
 
@@ -57,7 +58,7 @@ fn lines_of(story: Story, values: [Text], edit faults: List<Text>) -> Set<Source
 }
 
 fn statements_of(
-  names: Names,
+  name_index: NameIndex,
   values: [Text],
   source_of: fn(Int) -> Source,
   edit faults: List<Text>,
@@ -65,7 +66,7 @@ fn statements_of(
   var statements = List<Statement>()
   for index, value in values {
     source = source_of(index + 1)
-    statements.push(names.parse_statement(source, value)) catch problem {
+    statements.push(name_index.parse_statement(source, value)) catch problem {
       faults.push("{source.label()}: {problem.message()}")
     }
   }
@@ -73,10 +74,10 @@ fn statements_of(
   statements
 }
 
-fn episodes_of(names: Names, values: [Text], edit faults: List<Text>) -> Set<Episode> {
+fn episodes_of(name_index: NameIndex, values: [Text], edit faults: List<Text>) -> Set<Episode> {
   var episodes = Set<Episode>()
   for index, value in values {
-    _ = episodes.add(names.episode_named(value)) catch problem {
+    _ = episodes.add(name_index.episode_named(value)) catch problem {
       faults.push("hide {index + 1}: {problem.message()}")
     }
   }

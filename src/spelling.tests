@@ -1,6 +1,7 @@
 import random
-import ./parser { Names, mistakes_in, parse, relation_in }
+import ./parser { mistakes_in, parse, relation_in }
 import ./phrasings { pick, respelled, wordings }
+import ./statements { NameIndex }
 import ./story { Stop }
 import ./tales
 
@@ -75,9 +76,9 @@ test "two names are one episode just if their spellings match, wherever they're 
       expect story.statements.map(said => (Int(said.object), said.text))
         == [(episode, "dawn after x{again}")]
 
-      names = Names.of(story)
-      expect names.episode_named("x{again}") == episode
-      expect names.parse_statement(:line(4), "dawn after x{again}") == story.statements[0]
+      name_index = NameIndex.of(story)
+      expect name_index.episode_named("x{again}") == episode
+      expect name_index.parse_statement(:line(4), "dawn after x{again}") == story.statements[0]
       expect mistakes_in("- x{name}\n- dawn\n- dawn after x{again}")
         == if row == other_row { [(3, :dashed_statement)] } else { [] }
     }

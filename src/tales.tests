@@ -145,7 +145,7 @@ fn telling_of(edit rng: Rng, count: Size) -> List<Stop> {
   telling
 }
 
-// One way to write a statement. parser.tests tries them all.
+// One way to write a statement. phrasings.tests has them all.
 pub fn words_of(story: Story, said: Statement) -> Text {
   (a, b) = (story.names[said.subject], story.names[said.object])
   match said.relation {
