@@ -30,14 +30,16 @@ pub fn NameIndex.episode_named(self, text: Str) -> Episode {
 // Reads a statement that's given apart from the story, as it would be read on a line of its own.
 pub fn NameIndex.parse_statement(self, source: Source, text: Str) -> Statement {
   line = tidy_line(text)
-  if line.strip_prefix("-") is some(entry)
-      and not @readings(keys_of(cut_at_colon(entry).0)).is_empty() {
-    fail Problem.dashed_statement
-  }
-
+  if cut_dashed(line) is some((name, _)) { @check_dashed_name(keys_of(name)) }
   @statement_in(source, line)
 }
 
+// Refuses a name that follows a dash if it reads as a statement, which would otherwise be lost.
+pub fn NameIndex.check_dashed_name(self, keys: [Text]) {
+  if not @readings(keys).is_empty() { fail Problem.dashed_statement }
+}
+
+// Reads a line that's already tidy.
 pub fn NameIndex.statement_in(self, source: Source, line: Str) -> Statement {
   (words, rest) = cut_at_colon(line)
   text: Text = if rest is some(evidence) and not evidence.is_empty() {
@@ -71,7 +73,7 @@ fn NameIndex.why_unreadable(self, text: Str) -> Problem {
 
 // Every way to read the words as a phrase between two of the story's names. A name may have a
 // phrase's words in it, as "the night before" does.
-pub fn NameIndex.readings(self, keys: [Text]) -> List<(Episode, Relation, Episode)> {
+fn NameIndex.readings(self, keys: [Text]) -> List<(Episode, Relation, Episode)> {
   splits_of(keys).filter_map(split => {
     subject = try @episodes_by_key.get(keys[..split.subject_end])
     object = try @episodes_by_key.get(keys[split.object_start..split.object_end])
@@ -98,6 +100,9 @@ fn splits_of(keys: [Text]) -> List<Split> {
 
   splits
 }
+
+// The name and any note on a line that begins with a dash.
+pub fn cut_dashed(line: Str) -> (Str, Str?)? { cut_at_colon(try line.strip_prefix("-")) }
 
 // A colon between two digits doesn't count, so that "the 10:30 train" can be a name.
 pub fn cut_at_colon(text: Str) -> (Str, Str?) {
