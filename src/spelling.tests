@@ -15,16 +15,6 @@ test "a name that trails off is the same name" {
   expect mistakes_in("- dawn\ndawn after the wait...") == [(2, :unknown_episode("the wait"))]
 }
 
-test "the three apostrophes match each other, and each is shown as it was written" {
-  (listed, used) = (each("'", "’", "‘"), each("'", "’", "‘"))
-  (name, again) = ("Tom{listed}s fo{listed}c{listed}sle", "Tom{used}s fo{used}c{used}sle")
-  story = parse("- {name}\n- dawn\n- {again}\ndawn after {again}")
-  expect story.names == [name, "dawn"]
-  expect story.statements.map(said => (said.object, said.text)) == [(0, "dawn after {again}")]
-  expect mistakes_in("- {name}\n- dawn\n- dawn after {again}\ndawn after Mara{used}s")
-    == [(3, :dashed_statement), (4, :unknown_episode("Mara{used}s"))]
-}
-
 test "case and full stops change nothing, on any word of a name or a statement" (seed: u64) {
   story = tales.doubtful(seed)
   var rng = random.new(~seed), lines = List<Text>()
@@ -72,7 +62,8 @@ test "two names are one episode just if their spellings match, wherever they're 
       (name, again) = ("{listed}a{listed}b c{listed}d", "{used}a{used}b c{used}d")
       story = parse("- x{name}\n- dawn\n- x{again}\ndawn after x{again}")
       episode = if row == other_row { 0 } else { 2 }
-      expect story.names[0] == "x{name}" and story.telling[2] == Stop { episode }
+      expect story.names[..2] == ["x{name}", "dawn"] and story.telling[2] == Stop { episode }
+      expect story.names.size == if row == other_row { 2 } else { 3 }
       expect story.statements.map(said => (Int(said.object), said.text))
         == [(episode, "dawn after x{again}")]
 
@@ -81,6 +72,10 @@ test "two names are one episode just if their spellings match, wherever they're 
       expect name_index.parse_statement(:line(4), "dawn after x{again}") == story.statements[0]
       expect mistakes_in("- x{name}\n- dawn\n- dawn after x{again}")
         == if row == other_row { [(3, :dashed_statement)] } else { [] }
+
+      // A name that's unknown is quoted as it was spelled.
+      expect mistakes_in("- x{name}\n- dawn\ndawn after Mara{used}s")
+        == [(3, :unknown_episode("Mara{used}s"))]
     }
   }
 }
