@@ -27,23 +27,13 @@ Options is cli.Cli {
   hide as "--hide EPISODE"
 }
 
+fn Options.is_picture_only(self) -> Bool { @svg is some(target) and target.path() is none }
+
 table Exit    | code: u8 {
   possible    | 0
   impossible  | 1
   bad_input   | 2
   lost_output | 3
-}
-
-// The picture is only saved where the program has found no regular file, an empty one, a picture or
-// a stream.
-claim never uses files except [files.read, io.save_or_print, would_be_replaced]
-
-claim before io.save_or_print(out, _) {
-  if out is some(path) {
-    (last io.stat(path) returned found and found?.kind is not some(:file))
-      or (last io.read(path, _) returned held and (held.is_empty() or held.starts_with("<svg ")))
-      or last would_be_replaced(path) returned false
-  }
 }
 
 fn complain(exit: Exit, message: Str) -> u8 {
@@ -62,57 +52,15 @@ fn refuse(unreadable: parser.Unreadable) -> u8 {
   Exit.bad_input.code
 }
 
-table Clash     | message: Str {
-  story         | "the picture would overwrite a story"
-  not_a_picture | "the picture would overwrite a file that isn't a picture"
-}
-
-// This goes by what the file holds, since a story that's piped in has no path to compare.
-fn check_target(svg: cli.FileOrDash?) {
-  path = svg?.path() else return
-
-  // Reading a pipe or a terminal would wait for input.
-  if io.stat(path)?.kind is not some(:file) { return }
-
-  held = io.read(path)
-  if reads_as_story(held) { fail Clash.story }
-  if held.is_empty() or held.starts_with("<svg ") { return }
-  if would_be_replaced(path) { fail Clash.not_a_picture }
-}
-
-type Abandoned {}
-
-// Begins a save and abandons it, so a file that can't be written fails as it would for the picture.
-// A stream such as /dev/stdout may lead to a file, but it's only added to, and is `invalid` here.
-fn would_be_replaced(path: Path) -> Bool {
-  claim never uses files except [io.save_with]
-  claim io.save_with never returned _
-
-  io.save_with(path, _ => fail Abandoned {}) catch e {
-    match e {
-      Abandoned(_) => {}
-      io.Error(failure) => if failure.reason is :invalid { return false } else { fail failure }
-    }
-  }
-
-  true
-}
-
-fn reads_as_story(bytes: [u8]) -> Bool {
-  text = bytes.utf8() else return false
-  _ = parser.parse(text) catch _ { return false }
-  true
-}
-
-fn present(inquiry: Inquiry, verdict: Verdict, svg: cli.FileOrDash?) {
+fn present(inquiry: Inquiry, verdict: Verdict, options: Options) {
   proved require verdict.is_about(inquiry.story)
 
-  if svg is some(target) {
+  if options.svg is some(target) {
     picture = page.draw(inquiry.story, verdict)
     io.save_or_print(target.path(), add => add(picture))
-    if target.path() is none { return }
   }
 
+  if options.is_picture_only() { return }
   io.with_stdout(add => add(report.write(inquiry.story, verdict, inquiry.questions)))
 }
 
@@ -136,7 +84,7 @@ fn main() -> u8 {
     suppositions: options.suppose,
     questions: options.ask,
     hidden: options.hide,
-    is_picture_only: options.svg is some(target) and target.path() is none,
+    is_picture_only: options.is_picture_only(),
   }
 
   inquiry = wanted.apply(written) catch faulty {
@@ -145,7 +93,72 @@ fn main() -> u8 {
   }
 
   verdict = chronology.judge(inquiry.story)
-  present(inquiry, verdict, options.svg) catch e { return complain(:lost_output, "{e}") }
+  present(inquiry, verdict, options) catch e { return complain(:lost_output, "{e}") }
 
   if verdict is :possible(_) { Exit.possible.code } else { Exit.impossible.code }
+}
+
+// The rest of this file is the guard that keeps --svg from destroying a file. It has no module of
+// its own, because its claims only cover the whole program if they're in main's file.
+
+// The picture is only saved where the program has found no regular file, an empty one, a picture or
+// a stream.
+claim never uses files except [files.read, io.save_or_print, would_be_replaced]
+
+claim before io.save_or_print(out, _) {
+  if out is some(path) {
+    (last io.stat(path) returned found and found?.kind is not some(:file))
+      or (last io.read(path, _) returned held and (held.is_empty() or held.starts_with("<svg ")))
+      or last would_be_replaced(path) returned false
+  }
+}
+
+table Clash     | message: Str {
+  story         | "the picture would overwrite a story"
+  not_a_picture | "the picture would overwrite a file that isn't a picture"
+}
+
+// Fails unless the picture can go to this target and destroy nothing but an earlier picture. It
+// goes by what the file holds, since a story that's piped in has no path to compare.
+fn check_target(svg: cli.FileOrDash?) {
+  path = svg?.path() else return
+
+  // Reading a pipe or a terminal would wait for input.
+  if io.stat(path)?.kind is not some(:file) { return }
+
+  held = io.read(path)
+
+  // This has to come before the next check, since a story can begin as a picture does. Its first
+  // line may be "<svg meets wake", about an episode named "<svg".
+  if reads_as_story(held) { fail Clash.story }
+
+  // An empty file has nothing to lose, and the program's own pictures begin like this.
+  if held.is_empty() or held.starts_with("<svg ") { return }
+
+  // Any other file is the writer's. It's only let through if the path is a stream that leads to it.
+  if would_be_replaced(path) { fail Clash.not_a_picture }
+}
+
+fn reads_as_story(bytes: [u8]) -> Bool {
+  text = bytes.utf8() else return false
+  _ = parser.parse(text) catch _ { return false }
+  true
+}
+
+type Abandoned {}
+
+// Begins a save and abandons it, so a file that can't be written fails as it would for the picture.
+// A stream such as /dev/stdout may lead to a file, but it's only printed to, and is `invalid` here.
+fn would_be_replaced(path: Path) -> Bool {
+  claim never uses files except [io.save_with]
+  claim io.save_with never returned _
+
+  io.save_with(path, _ => fail Abandoned {}) catch e {
+    match e {
+      Abandoned(_) => {}
+      io.Error(failure) => if failure.reason is :invalid { return false } else { fail failure }
+    }
+  }
+
+  true
 }

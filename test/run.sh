@@ -43,7 +43,7 @@ for target in drafts/one draft-link; do
   [ "$(ls -A drafts)" = one ]
 done
 
-# A stream that leads to a file with something in it is added to, and isn't refused.
+# A stream that leads to a file with something in it is printed to, and isn't refused.
 cp prose log
 "$PROGRAM" tale --svg /dev/stdout >> log
 "$PROGRAM" tale --svg /dev/stderr > out 2>> log
