@@ -41,7 +41,7 @@ pub spec fn Verdict.is_about(self, story: Story) -> Bool {
   match self {
     :possible(chronology) => chronology.precedence.story == story
     :impossible(found) => found.size > 0 and every circle in found {
-      circles.is_impossible(story, circle.steps) and circles.has_no_bystander(story, circle)
+      circles.is_impossible(story, circle.steps) and circles.has_no_innocent(story, circle)
     }
   }
 }

@@ -23,7 +23,7 @@ test "a story gets a chronology just if some timing fits it" (sayings: List<Sayi
   expect (judge(story) is :possible(_)) == model.is_possible(story.statements)
 }
 
-test "edges share an instant, or are firm, just if they always are" (
+test "edges share an instant, or are sharp, just if they always are" (
   seed: u16,
   sayings: List<Saying>,
 ) {
@@ -34,14 +34,14 @@ test "edges share an instant, or are firm, just if they always are" (
   expect edges.size == 8 and Set.of(edges).size == 8
   for instant in chronology.instants {
     for edge in instant {
-      var is_firm = true
+      var is_sharp = true
       for other in edges {
         (before, tied, after) = model.orders_seen(allowed, edge, other)
         expect instant.has(other) == not (before or after)
-        if [before, tied, after].count(seen => seen) > 1 { is_firm = false }
+        if [before, tied, after].count(seen => seen) > 1 { is_sharp = false }
       }
 
-      expect chronology.precedence.is_firm(edge) == is_firm
+      expect chronology.precedence.is_sharp(edge) == is_sharp
     }
   }
 }

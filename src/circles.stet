@@ -25,7 +25,7 @@ pub fn Circle.statements(self) -> List<Size> {
 pub fn find(story: Story) -> List<Circle> {
   // However the episodes are timed, each circle names a statement that's false.
   claim every circle in result { is_impossible(story, circle.steps) }
-  claim every circle in result { has_no_bystander(story, circle) }
+  claim every circle in result { has_no_innocent(story, circle) }
   claim every j in 0..result.size {
     every i in 0..j { share_nothing(result[i], result[j]) }
   }
@@ -43,7 +43,7 @@ pub fn find(story: Story) -> List<Circle> {
       every index in remaining { not done.blames(index) }
     }
 
-    circle = without_bystanders(story, found)
+    circle = without_innocents(story, found)
     if not is_circle(story, circle.steps, []) { panic("the search only returns circles") }
     blamed = Set.of(circle.statements())
     remaining.retain(index => not blamed.has(index))
@@ -126,8 +126,8 @@ fn fits(story: Story, statements: [Size], assumed: [Link], spans: List<Span>) ->
 
 // Shrinks a circle until it needs every one of its statements. The first one found may not, since a
 // statement's other link can cut across it.
-fn without_bystanders(story: Story, take circle: Circle) -> Circle {
-  claim has_no_bystander(story, result)
+fn without_innocents(story: Story, take circle: Circle) -> Circle {
+  claim has_no_innocent(story, result)
   claim every index: Size {
     if result.blames(index) { (old circle).blames(index) }
   }
@@ -198,7 +198,8 @@ spec fn can_spare(story: Story, circle: Circle, spared: Size) -> Bool {
   }
 }
 
-pub spec fn has_no_bystander(story: Story, circle: Circle) -> Bool {
+// A statement is innocent if the circle's others conflict without it.
+pub spec fn has_no_innocent(story: Story, circle: Circle) -> Bool {
   every index: Size {
     if circle.blames(index) { can_spare(story, circle, index) }
   }

@@ -124,7 +124,8 @@ pub spec fn never_moves(story: Story, edge: Edge) -> Bool {
   }
 }
 
-pub fn Precedence.is_firm(self, edge: Edge) -> Bool {
+// An edge is sharp if its order with every shown edge is settled, and otherwise it's soft.
+pub fn Precedence.is_sharp(self, edge: Edge) -> Bool {
   claim if result { never_moves(@story, edge) }
   claim if has_timing(@story) and never_moves(@story, edge) { result }
 

@@ -50,7 +50,7 @@ test "in a larger story, an order allows exactly what can be deduced" (seed: u64
       expect possibilities(precedence.order(a, b)) == known.orders(a, b)
     }
 
-    expect precedence.is_firm(a) == edges.all(b => known.is_settled(a, b))
+    expect precedence.is_sharp(a) == edges.all(b => known.is_settled(a, b))
   }
 }
 
@@ -61,7 +61,7 @@ test "a hidden episode softens no edge, and changes no order" (seed: u64) {
   edges = deduction.edges_of(story.names.size)
   for a in edges {
     expect edges.all(b => possibilities(precedence.order(a, b)) == known.orders(a, b))
-    expect precedence.is_firm(a)
+    expect precedence.is_sharp(a)
       == edges.all(b => story.hidden.has(b.episode) or known.is_settled(a, b))
   }
 }

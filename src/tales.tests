@@ -45,10 +45,10 @@ fn all_relations() -> List<Relation> {
 
 pub const every_relation: List<Relation> = all_relations()
 
-// Every statement is true of one hidden timing.
+// Every statement is true of one timing, which is drawn at random.
 pub fn possible(seed: u64) -> Story { with_lies(seed, 0) }
 
-// A few statements are false of the hidden timing, so most of these stories are impossible.
+// A few statements are false of that timing, so most of these stories are impossible.
 pub fn doubtful(seed: u64) -> Story { with_lies(seed, 3) }
 
 // A trial reading of a doubtful story, whose last few statements are only supposed.
@@ -85,7 +85,7 @@ pub fn questions(story: Story, seed: u64) -> List<Statement> {
 fn with_lies(seed: u64, lie_count: Size) -> Story {
   var rng = random.new(seed)
   count = rng.between(1, names.size)
-  truth = hidden_timing(edit rng, count)
+  truth = random_timing(edit rng, count)
 
   // Statements about neighbors in time make long chains, and lies about strangers close them.
   var sayings = List<(Episode, Relation, Episode)>()
@@ -116,7 +116,7 @@ fn with_lies(seed: u64, lie_count: Size) -> Story {
   }
 }
 
-fn hidden_timing(edit rng: Rng, count: Size) -> List<Span> {
+fn random_timing(edit rng: Rng, count: Size) -> List<Span> {
   (latest_start, longest) = (rng.between(1, 3 * count), rng.between(1, 6))
   var spans = List<Span>()
   for _ in 0..count {

@@ -15,6 +15,7 @@ has_lines() {
   [ "$found" = "$1" ] || { echo "expected $1 lines with '$2', but found $found"; exit 1; }
 }
 
+# The class "firm start" marks a sharp start.
 for phrase in before during meets; do
   chain "$phrase" | "$PROGRAM" --svg picture.svg > report
   has_lines 2000 'firm start'

@@ -47,6 +47,8 @@ pub fn draw(story: Story, verdict: Verdict, top: Int, width: Int) -> Panel {
     """)
   for position, stop in story.telling {
     shapes = draw_stop(position, stop.episode, captions[position], xs[position], y)
+
+    // The SVG's class `bystander` only means that a stop is dimmed, for either of the two reasons.
     class = if is_dimmed(story, verdict, stop.episode) { "stop bystander" } else { "stop" }
     drawing.add("<g class=\"{class}\">{shapes}</g>\n")
   }

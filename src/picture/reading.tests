@@ -68,6 +68,7 @@ pub fn point(text: Str) -> (Int, Int) {
 
 pub data ShownStop { name: Text, x: Int, is_dimmed: Bool, markup: Text }
 
+// The class `bystander` marks a dimmed stop.
 pub fn stops_in(svg: Str) -> List<ShownStop> {
   select(svg, "g.stop").map(markup => ShownStop {
     name: words_in(markup, "text.name").join(" "),
@@ -94,6 +95,7 @@ pub fn bars_in(svg: Str) -> List<ShownBar> {
   })
 }
 
+// The class `firm` marks the cap on a sharp edge.
 pub fn ShownBar.cap(self, side: Side) -> Text? { select(@markup, "rect.firm.{side.name}").first() }
 
 // How far along the bar each stop of its gradient is, from 0 to 1, and the opacity there.

@@ -92,22 +92,22 @@ fn draw_badge(ink: Str, position: Size, x: Int, y: Int) -> Html {
 
 fn draw_bar(precedence: Precedence, episode: Episode, bar: Span, y: Int) -> Html {
   (ink, wash, length) = (canvas.ink(episode), canvas.wash(episode), bar.end - bar.start)
-  is_start_firm = precedence.is_firm(start_of(episode))
-  is_end_firm = precedence.is_firm(end_of(episode))
+  is_start_sharp = precedence.is_sharp(start_of(episode))
+  is_end_sharp = precedence.is_sharp(end_of(episode))
 
   fade = F64(layout.gap) / F64(length)
   stops: List<Html> = [
-    gradient_stop(0.0, wash, is_solid: is_start_firm),
+    gradient_stop(0.0, wash, is_solid: is_start_sharp),
     gradient_stop(fade, wash, is_solid: true),
     gradient_stop(1.0 - fade, wash, is_solid: true),
-    gradient_stop(1.0, wash, is_solid: is_end_firm),
+    gradient_stop(1.0, wash, is_solid: is_end_sharp),
   ]
   var shapes: List<Html> = [
     "<linearGradient id=\"bar{episode}\">{stops}</linearGradient>",
     "<rect x=\"{bar.start}\" y=\"{y}\" width=\"{length}\" height=\"{bar_height}\" fill=\"url(#bar{episode})\"/>",
   ]
-  if is_start_firm { shapes.push(draw_cap(:start, ink, bar.start, y)) }
-  if is_end_firm { shapes.push(draw_cap(:end, ink, bar.end, y)) }
+  if is_start_sharp { shapes.push(draw_cap(:start, ink, bar.start, y)) }
+  if is_end_sharp { shapes.push(draw_cap(:end, ink, bar.end, y)) }
 
   name = precedence.story.names[episode]
   shapes.push("<text class=\"name\" x=\"{bar.start + length / 2}\" y=\"{y + 23}\">{name}</text>")
@@ -119,7 +119,7 @@ fn gradient_stop(offset: F64, color: Str, is_solid: Bool) -> Html {
   "<stop offset=\"{offset.to_fixed(5)}\" stop-color=\"{color}\" stop-opacity=\"{opacity}\"/>"
 }
 
-// A cap lies inside its bar.
+// A cap marks a sharp edge, which the SVG's class calls `firm`. It lies inside its bar.
 fn draw_cap(side: Side, ink: Str, x: Int, y: Int) -> Html {
   left = match side {
     :start => x

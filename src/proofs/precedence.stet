@@ -81,13 +81,13 @@ proof fn Precedence.open_orders_happen(self, a: Edge, b: Edge) {
     prove after_a.rank(a) == 1 and after_b.rank(b) == 1
     delay_fits(@story, @links, spans, after_a, after_a)
     delay_fits(@story, @links, spans, after_a, after_b)
-    shows(@story, delayed(spans, after_a, after_a, @story.names.size), b, a)
-    shows(@story, delayed(spans, after_a, after_b, @story.names.size), a, b)
+    name_witness(@story, delayed(spans, after_a, after_a, @story.names.size), b, a)
+    name_witness(@story, delayed(spans, after_a, after_b, @story.names.size), a, b)
   }
 }
 
 // Names the timing that `can_be_before` and `can_coincide` ask for.
-proof fn shows(story: Story, spans: List<Span>, a: Edge, b: Edge) {
+proof fn name_witness(story: Story, spans: List<Span>, a: Edge, b: Edge) {
   require story.allows(spans)
   claim if time_of(a, spans) < time_of(b, spans) { can_be_before(story, a, b) }
   claim if time_of(a, spans) == time_of(b, spans) { can_coincide(story, a, b) }
