@@ -7,7 +7,7 @@ import ../story { Story }
 import ./canvas { Panel, margin }
 import ./layout
 import ./lettering
-import ./questions
+import ./open_orders
 import ./readers_line
 import ./ring
 import ./timeline
@@ -31,7 +31,7 @@ pub fn draw(story: Story, verdict: Verdict) -> Text {
     :possible(chronology) => {
       panels.push(timeline.draw(chronology, bottom_of(panels), width))
       if not story.hidden.is_empty() { panels.push(draw_hidden(story, bottom_of(panels))) }
-      panels.push(questions.draw(chronology, bottom_of(panels), width))
+      panels.push(open_orders.draw(chronology, bottom_of(panels), width))
     }
     :impossible(circles) => for circle in circles {
       panels.push(ring.draw(story, circle, bottom_of(panels), width))

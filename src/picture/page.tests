@@ -110,7 +110,7 @@ fn bar_readings(svg: Str) -> List<Text> {
   })
 }
 
-test "the bars and the questions are as though the hidden episodes weren't there" (seed: u64) {
+test "the bars and the open orders are as though the hidden episodes weren't there" (seed: u64) {
   story = tales.hiding(tales.possible(seed), seed)
   (svg, alone) = (picture_of(story), picture_of(deduction.shown_part(story)))
   expect bar_readings(svg) == bar_readings(alone)
@@ -130,7 +130,7 @@ test "bars that lack an episode say which, and no other picture does" (seed: u64
   expect svg.count(">Hidden episodes<") == Int(not lacking.is_empty())
 }
 
-test "hidden names are shown whole, between the bars' legend and the questions" {
+test "hidden names are shown whole, between the bars' legend and the open orders" {
   name = each(
     "taxes",
     "the reef took him and ".repeat(30).trim(),

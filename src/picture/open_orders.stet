@@ -1,4 +1,5 @@
-// Says what the soft edges are uncertain about, as questions for the workshop.
+// Lists the orders that are left open, which are why some edges are soft. The SVG's class for these
+// lines is `question`, but they have nothing to do with --ask.
 import ../chronology { Chronology }
 import ./canvas { Panel, margin }
 import ./lettering
@@ -18,7 +19,7 @@ pub fn draw(chronology: Chronology, top: Int, width: Int) -> Panel {
 
   var drawing = canvas.heading(top + 42, "Left open", remark), y = top + 46
   for (a, b) in shown {
-    for line in lettering.wrap(question(chronology, a, b), 13, width - 2 * margin) {
+    for line in lettering.wrap(describe_order(chronology, a, b), 13, width - 2 * margin) {
       y += 20
       drawing.add("<text class=\"question\" x=\"{margin}\" y=\"{y}\">{line}</text>\n")
     }
@@ -41,8 +42,8 @@ fn open_pairs(chronology: Chronology) -> (List<(Int, Int)>, Int) {
   (closest.sorted(), count)
 }
 
-// `a` is drawn before `b`, so that's always one of the answers.
-fn question(chronology: Chronology, a: Size, b: Size) -> Text {
+// `a` is drawn before `b`, so that's always one of the choices.
+fn describe_order(chronology: Chronology, a: Size, b: Size) -> Text {
   story = chronology.precedence.story
   choices = if chronology.order(a, b) is :no_later {
     "before or when"
