@@ -40,33 +40,30 @@ spec fn can_be(story: Story, question: Statement, is_true: Bool) -> Bool {
 }
 
 pub fn answer(chronology: Chronology, question: Statement) -> Answer {
-  require question.subject < chronology.precedence.story.names.size
-  require question.object < chronology.precedence.story.names.size
+  require question.subject < chronology.story().names.size
+  require question.object < chronology.story().names.size
+
+  spec story = chronology.story()
 
   // The story never rules out the answer that's given, or allows the opposite one.
   claim if result is :forced(is_true, _) {
-    can_be(chronology.precedence.story, question, is_true)
-      and not can_be(chronology.precedence.story, question, not is_true)
+    can_be(story, question, is_true) and not can_be(story, question, not is_true)
   } else {
-    can_be(chronology.precedence.story, question, true)
-      and can_be(chronology.precedence.story, question, false)
+    can_be(story, question, true) and can_be(story, question, false)
   }
 
   // The statements that are cited force it by themselves, and none can be spared.
   claim if result is :forced(is_true, reason) {
-    forces(chronology.precedence.story, reason, question, is_true) and every index in reason {
-      index < chronology.precedence.story.statements.size
-        and needs(chronology.precedence.story, reason, index, question, is_true)
+    forces(story, reason, question, is_true) and every index in reason {
+      index < story.statements.size and needs(story, reason, index, question, is_true)
     }
   }
 
   claim if result is :open(known) {
-    every fact in known {
-      is_exact(chronology.precedence.story, fact.left, fact.right, fact.order)
-    }
+    every fact in known { is_exact(story, fact.left, fact.right, fact.order) }
   }
 
-  story = chronology.precedence.story
+  story = chronology.story()
   if reason_for(story, question, is_true: true) is some(reason) { return :forced(true, reason) }
   if reason_for(story, question, is_true: false) is some(reason) { return :forced(false, reason) }
 

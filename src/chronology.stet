@@ -13,9 +13,11 @@ pub type Chronology {
   pub readonly instants: List<Instant>,
   pub readonly spans: Map<Episode, Span>,  // For each episode, the indexes of its two instants.
 }
-  claim @precedence.story.can_show(@spans) and has_timing(@precedence.story)
-  claim every instant in @instants { always_coincide(@precedence.story, instant) }
-  claim every instant in @instants { are_shown(@precedence.story, instant) }
+  claim @story().can_show(@spans) and has_timing(@story())
+  claim every instant in @instants { always_coincide(@story(), instant) }
+  claim every instant in @instants { are_shown(@story(), instant) }
+
+pub fn Chronology.story(self) -> read Story { @precedence.story }
 
 spec fn are_shown(story: Story, edges: [Edge]) -> Bool {
   every edge in edges { story.shows(edge.episode) }
@@ -39,7 +41,7 @@ pub type Verdict = possible(Chronology) | impossible(List<Circle>)
 
 pub spec fn Verdict.is_about(self, story: Story) -> Bool {
   match self {
-    :possible(chronology) => chronology.precedence.story == story
+    :possible(chronology) => chronology.story() == story
     :impossible(found) => found.size > 0 and every circle in found {
       circles.is_impossible(story, circle.steps) and circles.has_no_innocent(story, circle)
     }
@@ -144,7 +146,7 @@ fn timing_of(story: Story, instants: [Instant]) -> List<Span> {
 fn without_hidden(take precedence: Precedence, instants: [Instant], timing: [Span]) -> Chronology {
   proved require precedence.story.allows(timing), has_timing(precedence.story)
   proved require every instant in instants { always_coincide(precedence.story, instant) }
-  claim result.precedence.story == (old precedence).story
+  claim result.story() == (old precedence).story
 
   story = precedence.story
   shown_times = List
@@ -199,7 +201,7 @@ fn shown_spans(story: Story, timing: [Span], shown_times: [Int]) -> Map<Episode,
 
 // What's known of the order of the instants at two indexes.
 pub fn Chronology.order(self, a: Size, b: Size) -> Order {
-  claim is_exact(@precedence.story, @instants[a][0], @instants[b][0], result)
+  claim is_exact(@story(), @instants[a][0], @instants[b][0], result)
 
   @precedence.order(@instants[a][0], @instants[b][0])
 }
@@ -208,12 +210,12 @@ pub fn Chronology.order(self, a: Size, b: Size) -> Order {
 pub fn Chronology.turn_at(self, position: Size) -> Order {
   require position > 0
   claim is_exact(
-    @precedence.story,
-    start_of(@precedence.story.telling[position].episode),
-    start_of(@precedence.story.telling[position - 1].episode),
+    @story(),
+    start_of(@story().telling[position].episode),
+    start_of(@story().telling[position - 1].episode),
     result,
   )
 
-  telling = @precedence.story.telling
+  telling = @story().telling
   @precedence.order(start_of(telling[position].episode), start_of(telling[position - 1].episode))
 }

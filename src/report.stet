@@ -85,7 +85,7 @@ fn story_order(chronology: Chronology) -> List<Text> {
   width = label(chronology.instants.size - 1).size
   for place, instant in chronology.instants {
     number = label(place).pad_start(width)
-    edges = instant.map(edge => chronology.precedence.story.describe(edge)).join(" = ")
+    edges = instant.map(edge => chronology.story().describe(edge)).join(" = ")
     doubts = doubts_about(chronology, place)
     if doubts.is_empty() {
       lines.push("  {number}   {edges}")
@@ -136,7 +136,7 @@ fn labels(places: [Int]) -> Text {
 }
 
 fn answer_to(chronology: Chronology, question: Statement) -> List<Text> {
-  story = chronology.precedence.story
+  story = chronology.story()
   match answers.answer(chronology, question) {
     :forced(is_true, reason) => {
       word: Text = if is_true { "Yes" } else { "No" }

@@ -29,10 +29,11 @@ pub spec fn is_packing(story: Story, rows: [List<Episode>]) -> Bool {
 
 // Returns as few rows as that allows, each with its episodes from left to right.
 pub fn pack(chronology: Chronology) -> List<List<Episode>> {
-  claim is_packing(chronology.precedence.story, result)
+  claim is_packing(chronology.story(), result)
 
+  story = chronology.story()
   spans = chronology.spans
-  episodes = chronology.precedence.story.shown_episodes()
+  episodes = story.shown_episodes()
   by_start = episodes.sorted_by(episode => spans[episode].start)
 
   // Each ending that's paired with the next beginning in its row saves a row, so the largest
@@ -46,13 +47,13 @@ pub fn pack(chronology: Chronology) -> List<List<Episode>> {
     }
   }
 
-  network = graph.Network.undirected(chronology.precedence.story.edge_count(), pairs)
+  network = graph.Network.undirected(story.edge_count(), pairs)
     else panic("a network has room for the pairs")
   partners = network.maximum_matching()
 
   var rows = List<List<Episode>>()
   for leftmost in by_start {
-    invariant every row in rows { is_sequence(chronology.precedence.story, row) }
+    invariant every row in rows { is_sequence(story, row) }
 
     if partners[start_of(leftmost).index()] is none {
       rows.push(row_from(chronology, leftmost, partners))
@@ -81,14 +82,14 @@ pub fn pack(chronology: Chronology) -> List<List<Episode>> {
 }
 
 fn is_over_by(chronology: Chronology, first: Episode, second: Episode) -> Bool {
-  claim if result { always_precedes(chronology.precedence.story, first, second) }
+  claim if result { always_precedes(chronology.story(), first, second) }
 
   chronology.precedence.order(end_of(first), start_of(second)) is :earlier | :same | :no_later
 }
 
 // The library doesn't claim that a matching keeps to the pairs it was given, so each is checked.
 fn row_from(chronology: Chronology, leftmost: Episode, partners: [u32?]) -> List<Episode> {
-  claim is_sequence(chronology.precedence.story, result)
+  claim is_sequence(chronology.story(), result)
 
   var row: List<Episode> = [leftmost]
   while partners[end_of(row[row.size - 1]).index()] is some(partner) {

@@ -28,34 +28,38 @@ pub fn min_width(chronology: Chronology) -> Int {
 pub fn arrange(chronology: Chronology, width: Int, stop_xs: [Int]) -> Layout {
   // The bars, measured in pixels, satisfy every statement about them, and leave the hidden episodes
   // a way to satisfy the rest.
-  claim chronology.precedence.story.can_show(result.bars)
-  claim every said in chronology.precedence.story.statements { said.holds_of(result.bars) } by {
-    chronology.precedence.story.shown_spans_fit(result.bars)
+  claim chronology.story().can_show(result.bars)
+  claim every said in chronology.story().statements { said.holds_of(result.bars) } by {
+    chronology.story().shown_spans_fit(result.bars)
   }
 
-  claim rows.is_packing(chronology.precedence.story, result.rows)
+  claim rows.is_packing(chronology.story(), result.rows)
 
   xs = spread(tightest_xs(chronology), width)
   bars = bars_at(chronology, xs)
   packed = rows.pack(chronology)
-  landings = land_links(chronology.precedence.story, packed, bars, width, stop_xs)
+  landings = land_links(chronology.story(), packed, bars, width, stop_xs)
   Layout { rows: packed, bars, landings }
 }
 
 fn bars_at(chronology: Chronology, xs: [Int]) -> Map<Episode, Span> {
   proved require is_rising(xs)
-  claim chronology.precedence.story.can_show(result)
+  claim chronology.story().can_show(result)
 
-  bars = Map.of(chronology.precedence.story.shown_episodes(), episode => {
-    span = chronology.spans[episode]
-    (episode, Span { start: xs[span.start], end: xs[span.end] })
-  })
+  story = chronology.story()
+  var bars = Map<Episode, Span>()
+  for episode in 0..story.names.size {
+    invariant every other: Episode { bars.has(other) == (other < episode and story.shows(other)) }
+    invariant every edge: Edge {
+      if bars.has(edge.episode) {
+        place = chronology.spans[edge.episode].at(edge.side)
+        0 <= place < xs.size and bars[edge.episode].at(edge.side) == xs[place]
+      }
+    }
 
-  prove every episode: Episode { bars.has(episode) == chronology.spans.has(episode) }
-  prove every edge: Edge {
-    if bars.has(edge.episode) {
-      place = chronology.spans[edge.episode].at(edge.side)
-      0 <= place < xs.size and bars[edge.episode].at(edge.side) == xs[place]
+    if story.shows(episode) {
+      span = chronology.spans[episode]
+      bars[episode] = Span { start: xs[span.start], end: xs[span.end] }
     }
   }
 
@@ -70,7 +74,7 @@ fn bars_at(chronology: Chronology, xs: [Int]) -> Map<Episode, Span> {
 fn tightest_xs(chronology: Chronology) -> List<Int> {
   claim is_rising(result)
 
-  story = chronology.precedence.story
+  story = chronology.story()
   var xs = List<Int>()
   for instant in chronology.instants {
     var x = if xs.last() is some(previous) { previous + gap } else { 0 }

@@ -44,7 +44,7 @@ fn open_pairs(chronology: Chronology) -> (List<(Int, Int)>, Int) {
 
 // `a` is drawn before `b`, so that's always one of the choices.
 fn describe_order(chronology: Chronology, a: Size, b: Size) -> Text {
-  story = chronology.precedence.story
+  story = chronology.story()
   choices = if chronology.order(a, b) is :no_later {
     "before or when"
   } else {

@@ -14,19 +14,19 @@ const row_pitch = 54
 
 // `top` is where the reader's line ends.
 pub fn draw(chronology: Chronology, top: Int, width: Int) -> Panel {
-  proved require width >= readers_line.min_width(chronology.precedence.story)
+  proved require width >= readers_line.min_width(chronology.story())
 
-  telling = chronology.precedence.story.telling
-  stop_xs = readers_line.stop_xs(chronology.precedence.story, width)
+  story = chronology.story()
+  stop_xs = readers_line.stop_xs(story, width)
   plan = layout.arrange(chronology, width, stop_xs)
 
   // A wider picture needs a taller fan of links, or they'd cross at too flat an angle to follow.
   fan_bottom = top + min(width / 7, 400)
-  ys = bar_tops(chronology.precedence.story, plan, fan_bottom + 12)
+  ys = bar_tops(story, plan, fan_bottom + 12)
 
   var links = List<Html>(), badges = List<Html>()
-  for position, stop in telling {
-    if not chronology.precedence.story.shows(stop.episode) { continue }
+  for position, stop in story.telling {
+    if not story.shows(stop.episode) { continue }
 
     (x, y, ink) = (plan.landings[position], ys[stop.episode], canvas.ink(stop.episode))
     links.push(draw_link(ink, (stop_xs[position], top), fan_bottom, (x, y)))
