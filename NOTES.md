@@ -23,7 +23,6 @@ In a trial reading, "my statements" are those that aren't set aside, and the sup
 
 ### The story
 - A story needs at least one episode, and has at most one title.
-- Every episode takes some time: it starts before it ends.
 - A name can't begin with `#` or `-`, and a comment takes a whole line.
 - A line ends with LF or CR LF. One with any other line break among its words (a lone CR, a vertical tab, a form feed, U+0085, U+2028 or U+2029) is refused, even if it's a comment.
 - Case follows Unicode's default rules. So `Maße` and `Masse` are one name, and the Turkish `IŞIK` and `ışık` are two.

@@ -1,7 +1,7 @@
 // These tests run the real main on a simulated machine. Those of the options are in command/, with
 // a file for each.
 import server/scenarios { CommandResult, run_command, write_file }
-import ./command/stories { alibi, keeper, tale }
+import ./command/stories { alibi, keeper, letter, tale }
 
 pub fn with_tool(scene: fn()) {
   scenarios.run(main, autostart: false, files: [("tale", tale)], scene)
@@ -125,6 +125,29 @@ test "the sample stories get their verdicts" with scenarios {
       "  line 14: the walk starts when the card game ends",
       "  line 15: the walk before the shot",
     ]
+  })
+}
+
+const readme: [u8] = embed "../README.md"
+
+// Whether README.md has all of these lines together, as an indented sample.
+fn is_in_readme(lines: Str) -> Bool {
+  sample = lines.lines().map(line => "    {line}".trim_end() + "\n").join("")
+  readme.contains("\n\n{sample}\n")
+}
+
+test "the README's first story and its conflict run as it shows" with scenarios {
+  story = letter.utf8() else panic("a story is text")
+  with_tool(() => {
+    report = run_command("", input: story).stdout
+    expect is_in_readme(story) and is_in_readme("$ tmp/storytime stories/letter.story\n{report}")
+
+    settled = run_command("", input: "{story}the letter during the storm").stdout
+    expect settled.contains("the only one that fits")
+
+    (_, some(conflict)) = run_command("", input: alibi).stdout.cut_text("the arrest\n\n")
+      else panic("a conflict follows the telling")
+    expect is_in_readme(conflict)
   })
 }
 

@@ -3,6 +3,7 @@
 pub const alibi: [u8] = embed "../../stories/alibi.story"
 pub const emily: [u8] = embed "../../stories/emily.story"
 pub const keeper: [u8] = embed "../../stories/keeper.story"
+pub const letter: [u8] = embed "../../stories/letter.story"
 
 // Every test's machine has this in the file `tale`.
 pub const tale = "- wake\n- storm\nstorm before wake\n"
